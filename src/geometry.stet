@@ -1,0 +1,46 @@
+// Cells, spans and rectangles.
+//
+// Rows, columns and grid lines all count from 1, as they do in CSS. Row 1 lies between row lines 1
+// and 2.
+
+pub type Axis = row | column
+
+pub data Cell { row: Int, column: Int }
+
+Cell is Shown {
+  fn text(self) -> Text { "row {@row}, column {@column}" }
+}
+
+// The rows or columns that lie between two grid lines. There's always at least one.
+pub data Span { start: Int, end: Int } where 1 <= start < end
+
+// Returns the number of the last row or column. The first is `start`.
+pub fn Span.last(self) -> Int { @end - 1 }
+
+// Returns how many rows or columns there are.
+pub fn Span.count(self) -> Int { @end - @start }
+
+pub fn Span.has(self, track: Int) -> Bool { @start <= track < @end }
+
+pub data Rect { rows: Span, columns: Span }
+
+Rect is Shown {
+  fn text(self) -> Text { "{describe(:row, @rows)}, {describe(:column, @columns)}" }
+}
+
+pub fn Rect.has(self, cell: Cell) -> Bool { @rows.has(cell.row) and @columns.has(cell.column) }
+
+pub fn Rect.along(self, axis: Axis) -> Span {
+  match axis {
+    :row => @rows
+    :column => @columns
+  }
+}
+
+fn describe(axis: Axis, span: Span) -> Text {
+  if span.count() == 1 {
+    "{axis.name} {span.start}"
+  } else {
+    "{axis.name}s {span.start}-{span.last()}"
+  }
+}
