@@ -3,8 +3,11 @@
 pub module
 
 import ./src/geometry
+import ./src/sizes
 
 pub type Axis = geometry.Axis
 pub type Cell = geometry.Cell
 pub type Span = geometry.Span
 pub type Rect = geometry.Rect
+pub type Unit = sizes.Unit
+pub type TrackSize = sizes.TrackSize

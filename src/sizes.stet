@@ -1,0 +1,46 @@
+// The sizes of rows and columns. They're read and written here, and never measured.
+
+// `plain` is a number with no unit, such as a count of a terminal's characters.
+pub table Unit | symbol: Str {
+  plain        | ""
+  fr           | "fr"
+  percent      | "%"
+  px           | "px"
+  pt           | "pt"
+  mm           | "mm"
+  cm           | "cm"
+  inch         | "in"
+  em           | "em"
+  rem          | "rem"
+  ch           | "ch"
+  vw           | "vw"
+  vh           | "vh"
+}
+
+pub type TrackSize = auto | amount(F64, Unit)
+
+// A float prints with as many digits as it needs to be read back exactly.
+TrackSize is Shown {
+  fn text(self) -> Text {
+    match self {
+      :auto => "auto"
+      :amount(number, unit) => "{number}{unit.symbol}"
+    }
+  }
+}
+
+const unit_characters = ascii_set_where(c => c is 'a'..='z' | '%')
+
+// Whether a word is meant as a size, even if it's a bad one. No name is.
+pub fn looks_like_size(word: Str) -> Bool {
+  word == "auto" or word.trim_prefix(".").get(0) is some('0'..='9')
+}
+
+// Reads a size such as "auto", "1.5fr" or "200px".
+pub fn parse_size(word: Str) -> TrackSize? {
+  if word == "auto" { return :auto }
+  if not looks_like_size(word) { return none }
+  digits = word.trim_chars(unit_characters)
+  unit = try Unit.all.first_where(unit => word == "{digits}{unit.symbol}")
+  :amount(try digits.to_float(), unit)
+}

@@ -1,0 +1,21 @@
+expect parse_size("auto") == :auto
+expect parse_size("200px") == :amount(200.0, :px)
+expect parse_size("1.5fr") == :amount(1.5, :fr)
+expect parse_size(".5in") == :amount(0.5, :inch)
+expect parse_size("25%") == :amount(25.0, :percent)
+expect parse_size("2rem") == :amount(2.0, :rem)
+expect parse_size("1em") == :amount(1.0, :em)
+expect parse_size("1e3em") == :amount(1000.0, :em)
+expect parse_size("0") == :amount(0.0, :plain)
+
+test "what isn't a size is refused" {
+  word =
+    each("", "px", ".", "-1px", "+1px", "1rf", "1PX", "1.2.3px", "1,5fr", "1e999px", "inf", "1e")
+  expect parse_size(word) is none
+}
+
+test "a size reads back exactly as it's written" (number: F64, unit: Unit) {
+  if not number.is_finite() { return }  // No drawing can give one.
+  size = TrackSize.amount(number.abs(), unit)
+  expect parse_size("{size}") == size
+}
