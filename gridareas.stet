@@ -3,6 +3,7 @@
 pub module
 
 import ./src/geometry
+import ./src/grid
 import ./src/sizes
 
 pub type Axis = geometry.Axis
@@ -11,3 +12,4 @@ pub type Span = geometry.Span
 pub type Rect = geometry.Rect
 pub type Unit = sizes.Unit
 pub type TrackSize = sizes.TrackSize
+pub type Grid = grid.Grid

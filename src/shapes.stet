@@ -13,6 +13,18 @@ pub fn Picture.name_at(self, row: Int, column: Int) -> Str? {
   }
 }
 
+// Returns the cells that have no name, in reading order.
+pub fn Picture.empty_cells(self) -> List<Cell> {
+  var cells = List<Cell>()
+  for row in 1..@rows.size + 1 {
+    for column in 1..@rows[row - 1].size + 1 {
+      if @name_at(row, column) is none { cells.push(Cell { row, column }) }
+    }
+  }
+
+  cells
+}
+
 // A hole lacks the name, though it's inside the name's rectangle. A stray has the name, though it's
 // outside.
 pub type FlawKind = hole | stray
