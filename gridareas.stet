@@ -4,12 +4,27 @@ pub module
 
 import ./src/geometry
 import ./src/grid
+import ./src/layout
+import ./src/problems
+import ./src/shapes
 import ./src/sizes
+
+pub type Layout = layout.Layout
+pub type Grid = grid.Grid
 
 pub type Axis = geometry.Axis
 pub type Cell = geometry.Cell
 pub type Span = geometry.Span
 pub type Rect = geometry.Rect
+
 pub type Unit = sizes.Unit
 pub type TrackSize = sizes.TrackSize
-pub type Grid = grid.Grid
+
+pub type ParseError = problems.ParseError
+pub type Problem = problems.Problem
+pub type Mismatch = problems.Mismatch
+pub type Flaw = shapes.Flaw
+pub type FlawKind = shapes.FlawKind
+
+// Parses a drawing. README.md describes how to write one.
+pub fn parse(text: Str) -> Layout fails ParseError { layout.read_layout(text) }

@@ -1,0 +1,53 @@
+// Why a drawing is refused, and where.
+import ./shapes { Flaw }
+import ./words { Word, quoted }
+
+// The line and the column are in the text, and not in the grid. Both count from 1, and the column
+// counts characters.
+pub data ParseError { line: Int, column: Int, problem: Problem }
+
+pub data Mismatch { expected: Int, found: Int }
+
+pub type Problem =
+  | no_rows
+  | bad_name(Text)
+  | bad_size(Text)
+  | misplaced_size(Text)
+  | misplaced_column_sizes
+  | uneven_row(Mismatch)
+  | uneven_column_sizes(Mismatch)
+  | not_a_rectangle(Flaw)
+
+internal fn error_at(word: Word, take problem: Problem) -> ParseError {
+  ParseError { line: word.line, column: word.column, problem }
+}
+
+ParseError is Shown {
+  fn text(self) -> Text { "line {@line}, column {@column}: {@problem}" }
+}
+
+Problem is Shown {
+  fn text(self) -> Text {
+    match self {
+      :no_rows => "a drawing needs at least one row of cells"
+      :bad_name(word) => "{quoted(word)} isn't a name, a size or dots"
+      :bad_size(word) => "{quoted(word)} isn't a size, such as auto, 1fr, 200px or 25%"
+      :misplaced_size(word) => "{quoted(word)} is a size, and a row takes only one, at either end"
+      :misplaced_column_sizes => "column sizes go on one line, above or below all of the rows"
+      :uneven_row(cells) =>
+        "this row has {cells.found.with_noun("cell", "cells")}, but the first has {cells.expected}"
+      :uneven_column_sizes(sizes) => {
+        columns = sizes.expected.with_noun("column", "columns")
+        "{sizes.found.with_noun("size", "sizes")} given for {columns}"
+      }
+      :not_a_rectangle(flaw) => {
+        fault = match flaw.kind {
+          :hole => "is missing from"
+          :stray => "is also in"
+        }
+
+        "{quoted(flaw.name)} isn't one rectangle: it spans {flaw.outline}, but {fault} {flaw.cell}"
+      }
+    }
+  }
+}

@@ -1,0 +1,49 @@
+// Splits a drawing into words that know where they came from.
+import unicode
+
+// The line and the column count from 1, and the column counts characters.
+pub data Word { text: Str, line: Int, column: Int }
+
+const blanks = ascii_set(" \t")
+
+// Returns the words of each line that has any. A # begins a comment.
+pub fn lines_of_words(text: Str) -> List<List<Word>> {
+  var lines = List<List<Word>>()
+  for index, line in text.lines() {
+    var words = List<Word>(), column = 1
+    for part in line.cut('#').0.split_in(blanks) {
+      if not part.is_empty() { words.push(Word { text: part, line: index + 1, column }) }
+      column += part.char_count() + 1
+    }
+
+    if not words.is_empty() { lines.push(words) }
+  }
+
+  lines
+}
+
+// Several dots together are still one cell, so that they can be as wide as the names around them.
+pub fn is_dots(text: Str) -> Bool { not text.is_empty() and text.bytes.all(byte => byte == '.') }
+
+pub fn is_name(text: Str) -> Bool {
+  first = text.chars.first() else return false
+  (first == '_' or unicode.is_letter(first)) and text.chars.all(continues_name)
+}
+
+fn continues_name(c: Char) -> Bool {
+  c is '_' | '-'
+    or unicode.is_letter(c)
+    or unicode.category(c) is :decimal_number | :nonspacing_mark | :spacing_mark
+}
+
+// Quotes a word for a message. Characters that can't be seen, or that a terminal would act on, are
+// spelled out.
+pub fn quoted(text: Str) -> Text {
+  var out = "'"
+  for c in text.chars {
+    is_hidden = c.is_unsafe_to_print() or not unicode.is_printable(c)
+    if is_hidden { out.add("\\u\{{Int(c).hex(4)}}") } else { out.push_char(c) }
+  }
+
+  out + "'"
+}

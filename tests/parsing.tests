@@ -1,0 +1,76 @@
+import gridareas { Cell, ParseError, parse }
+import ./helpers { areas_of, refusal }
+
+test "head head above side main" {
+  grid = parse("head head\nside main").grid
+  expect areas_of(grid)
+    == ["head: row 1, columns 1-2", "side: row 2, column 1", "main: row 2, column 2"]
+
+  expect grid.row_sizes == [:auto, :auto] and grid.column_sizes == [:auto, :auto]
+}
+
+test "sizes go along any edge, and a row without one is auto" {
+  text = each(
+    "200px 1fr\n60px a a\nb c",
+    "a a 60px\nb c\n200px 1fr",
+    "\u{feff}# A page\r\n\r\n\t200px\t1fr\r\n60px a a # The top\r\nb c auto\r\n",
+  )
+
+  grid = parse(text).grid
+  expect grid.row_sizes == [:amount(60.0, :px), :auto]
+  expect grid.column_sizes == [:amount(200.0, :px), :amount(1.0, :fr)]
+  expect grid.areas == parse("a a\nb c").grid.areas
+}
+
+test "a run of dots is one empty cell" {
+  grid = parse("head ....\n. .").grid
+  expect grid.empty_cells.map(cell => (cell.row, cell.column)) == [(1, 2), (2, 1), (2, 2)]
+  expect parse(".").grid.areas.is_empty()
+}
+
+test "names may be in any script, and case matters" {
+  names = parse("a A _1 front-end größe 图表 शीर्षक").grid.areas.keys()
+  expect names == ["a", "A", "_1", "front-end", "größe", "图表", "शीर्षक"]
+}
+
+test "a name that isn't a rectangle is reported at its cell, in the text and in the grid" {
+  text = "# Sizes and comments aren't cells.\n1fr 1fr\n\n1fr é é\n2fr é b"
+  _ = parse(text) catch e {
+    expect e.line == 5 and e.column == 7
+    expect e.problem is :not_a_rectangle(flaw) and flaw.cell == Cell { row: 2, column: 2 }
+  }
+
+  expect refusal(text)
+    == "line 5, column 7: 'é' isn't one rectangle: "
+      + "it spans rows 1-2, columns 1-2, but is missing from row 2, column 2"
+  expect refusal("a b c\nd e a")
+    == "line 2, column 5: 'a' isn't one rectangle: "
+      + "it spans row 1, column 1, but is also in row 2, column 3"
+}
+
+test "a drawing needs a row" {
+  text = each("", " \n\n", "# a b", "1fr 1fr")
+  expect parse(text) fails ParseError { line: 1, column: 1, problem: :no_rows }
+}
+
+test "rows and column sizes have to be as long as the first row" {
+  expect refusal("a b\n c") == "line 2, column 2: this row has 1 cell, but the first has 2"
+  expect refusal("a\nb c") == "line 2, column 1: this row has 2 cells, but the first has 1"
+  expect refusal("1fr\na b") == "line 1, column 1: 1 size given for 2 columns"
+  expect refusal("a\n1fr 1fr") == "line 2, column 1: 2 sizes given for 1 column"
+}
+
+test "sizes go only on the edges, and only once" {
+  expect parse("a 1fr b") fails ParseError { line: 1, column: 3, problem: :misplaced_size("1fr") }
+  expect parse("1fr a auto") fails ParseError { column: 7, problem: :misplaced_size("auto"), .. }
+  expect parse("a\n1fr\nb") fails ParseError { line: 2, problem: :misplaced_column_sizes, .. }
+  expect parse("1fr\na\n1fr") fails ParseError { line: 3, problem: :misplaced_column_sizes, .. }
+}
+
+test "a bad word is quoted, with hidden characters spelled out" {
+  expect refusal("1rf a") == "line 1, column 1: '1rf' isn't a size, such as auto, 1fr, 200px or 25%"
+  expect refusal("a b,") == "line 1, column 3: 'b,' isn't a name, a size or dots"
+  expect refusal("a 3d b") == "line 1, column 3: '3d' isn't a name, a size or dots"
+  expect refusal("a\u{a0}b\u{1b}")
+    == `line 1, column 1: 'a\u{00a0}b\u{001b}' isn't a name, a size or dots`
+}
