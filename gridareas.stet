@@ -26,5 +26,12 @@ pub type Mismatch = problems.Mismatch
 pub type Flaw = shapes.Flaw
 pub type FlawKind = shapes.FlawKind
 
+pub const default_max_expansion: Size = 10_000_000
+
 // Parses a drawing. README.md describes how to write one.
-pub fn parse(text: Str) -> Layout fails ParseError { layout.read_layout(text) }
+//
+// `max_expansion` is how many bytes the repeat counts may add, if they were written out in full. It
+// keeps a slip such as "a*99999999999" from using up memory. The text itself may be of any size.
+pub fn parse(text: Str, max_expansion: Size = default_max_expansion) -> Layout fails ParseError {
+  layout.read_layout(text, max_expansion)
+}

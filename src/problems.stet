@@ -12,6 +12,8 @@ pub type Problem =
   | no_rows
   | bad_name(Text)
   | bad_size(Text)
+  | bad_count(Text)
+  | too_many_repeats(Size)
   | misplaced_size(Text)
   | misplaced_column_sizes
   | uneven_row(Mismatch)
@@ -32,6 +34,9 @@ Problem is Shown {
       :no_rows => "a drawing needs at least one row of cells"
       :bad_name(word) => "{quoted(word)} isn't a name, a size or dots"
       :bad_size(word) => "{quoted(word)} isn't a size, such as auto, 1fr, 200px or 25%"
+      :bad_count(word) => "{quoted(word)} isn't a word with a count of 1 or more, such as head*3"
+      :too_many_repeats(limit) =>
+        "written out, the repeats would add over {limit.with_commas()} bytes (max_expansion)"
       :misplaced_size(word) => "{quoted(word)} is a size, and a row takes only one, at either end"
       :misplaced_column_sizes => "column sizes go on one line, above or below all of the rows"
       :uneven_row(cells) =>

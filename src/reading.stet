@@ -1,26 +1,31 @@
 // Reads the lines of one drawing into a Grid.
+import ./geometry { Cell }
 import ./grid { Grid, grid_of }
 import ./problems { Mismatch, ParseError, error_at }
+import ./repeats { Budget, Run, find_run, read_run }
 import ./shapes { Picture }
 import ./sizes { TrackSize, looks_like_size, parse_size }
 import ./words { Word, is_dots, is_name }
 
-// A line of cells. `words` leaves out the row's size.
-type Row { size: TrackSize, words: [Word], cells: List<Str?> }
+// A line of cells, which stands for `count` rows. `runs` leaves out the row's size.
+type Row { size: TrackSize, count: Size, runs: List<Run>, cells: List<Str?> }
 
 // A line that has only sizes.
 type Ruler { start: Word, sizes: List<TrackSize> }
 
 // A drawing with no rows is reported at `start`.
-pub fn read_grid(lines: [List<Word>], start: Word) -> Grid fails ParseError {
+pub fn read_grid(lines: [List<Word>], start: Word, edit budget: Budget) -> Grid fails ParseError {
   var rows = List<Row>(), ruler: Ruler? = none
   for index, words in lines {
-    if words.all(word => looks_like_size(word.text)) {
+    runs = words.map(read_run)
+    if runs.all(is_size) {
       is_on_edge = index == 0 or index == lines.size - 1
       if ruler is not none or not is_on_edge { fail error_at(words[0], :misplaced_column_sizes) }
-      ruler = Ruler { start: words[0], sizes: words.map(read_size) }
+      var sizes = List<TrackSize>()
+      for run in runs { budget.expand(run, read_size(run.word), edit sizes) }
+      ruler = Ruler { start: words[0], sizes }
     } else {
-      row = read_row(words)
+      row = read_row(runs, edit budget)
       if rows.first() is some(first) and row.cells.size != first.cells.size {
         cells = Mismatch { expected: first.cells.size, found: row.cells.size }
         fail error_at(words[0], :uneven_row(cells))
@@ -34,19 +39,28 @@ pub fn read_grid(lines: [List<Word>], start: Word) -> Grid fails ParseError {
   assemble(rows, column_sizes(ruler, first.cells.size))
 }
 
-fn read_row(line: [Word]) -> Row fails ParseError {
-  last = line.size - 1
-  (size, words) = if looks_like_size(line[0].text) {
-    (read_size(line[0]), line[1..])
-  } else if looks_like_size(line[last].text) {
-    (read_size(line[last]), line[..last])
+fn is_size(run: Run) -> Bool { looks_like_size(run.word.text) }
+
+fn read_row(take runs: List<Run>, edit budget: Budget) -> Row fails ParseError {
+  edge: Run? = if is_size(runs[0]) {
+    runs.remove(0)
+  } else if is_size(runs[runs.size - 1]) {
+    runs.pop()
   } else {
-    (TrackSize.auto, line)
+    none
   }
 
+  size = if edge is some(run) { read_size(run.word) } else { TrackSize.auto }
   var cells = List<Str?>()
-  for word in words { cells.push(read_cell(word)) }
-  Row { size, words, cells }
+  for run in runs { budget.expand(run, read_cell(run.word), edit cells) }
+
+  // A count on the row's size repeats the whole row.
+  if edge is some(run) {
+    bytes = runs.sum(each => each.count * (each.word.text.size + 1))
+    budget.spend(run, run.word.text.size + 1 + bytes)
+  }
+
+  Row { size, count: edge?.count else 1, runs, cells }
 }
 
 fn read_size(word: Word) -> TrackSize fails ParseError {
@@ -71,8 +85,20 @@ fn column_sizes(ruler: Ruler?, columns: Size) -> List<TrackSize> fails ParseErro
 }
 
 fn assemble(rows: [Row], take column_sizes: List<TrackSize>) -> Grid fails ParseError {
-  picture = Picture { rows: rows.map(row => row.cells) }
-  grid_of(picture, rows.map(row => row.size), column_sizes) catch flaw {
-    fail error_at(rows[flaw.cell.row - 1].words[flaw.cell.column - 1], :not_a_rectangle(flaw))
+  var picture = Picture { rows: [] }, row_sizes = List<TrackSize>()
+  for row in rows {
+    picture.rows.grow_by(row.count, row.cells)
+    row_sizes.grow_by(row.count, row.size)
   }
+
+  grid_of(picture, row_sizes, column_sizes) catch flaw {
+    word = word_for(rows, flaw.cell) else panic("a flaw's cell is in the picture")
+    fail error_at(word, :not_a_rectangle(flaw))
+  }
+}
+
+// Returns the word that a cell came from.
+fn word_for(rows: [Row], cell: Cell) -> Word? {
+  row = rows[try find_run(rows.map(each => each.count), cell.row)]
+  row.runs[try find_run(row.runs.map(run => run.count), cell.column)].word
 }

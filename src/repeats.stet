@@ -1,0 +1,48 @@
+// Repeat counts, as in "head*3", and the limit on what they may add.
+import ./problems { ParseError, error_at }
+import ./words { Word }
+
+// A word without its count, and how many times it stands.
+pub data Run { word: Word, count: Size } where count >= 1
+
+pub fn read_run(word: Word) -> Run fails ParseError {
+  (text, suffix) = word.text.cut('*')
+  digits = suffix else return Run { word, count: 1 }
+  if digits.parse_size_clamped(10) is some(count) and count >= 1 and not text.is_empty() {
+    return Run { word: Word { ..word, text }, count }
+  }
+
+  fail error_at(word, :bad_count(word.text))
+}
+
+// Returns the index of the run that holds an item, given how many each holds. Items count from 1.
+pub fn find_run(counts: [Size], item: Int) -> Size? {
+  var left = item
+  for index, count in counts {
+    if left <= count { return index }
+    left -= count
+  }
+
+  none
+}
+
+// A few bytes can ask for more cells than memory holds, so the counts in a text share a budget.
+// It's in bytes and not in cells, since each copy of a long name takes time to compare.
+pub type Budget { limit: Size, spent: Size = 0 } where spent <= limit
+
+pub fn Budget.new(limit: Size) -> Budget { Budget { limit } }
+
+// Pays for all but the first of a run's copies, each of which takes `bytes` to write out.
+pub fn Budget.spend(edit self, run: Run, bytes: Size) fails ParseError {
+  cost = i128(run.count - 1) * bytes
+  if cost > @limit - @spent { fail error_at(run.word, :too_many_repeats(@limit)) }
+  @spent += Int(cost)
+}
+
+// Pays for a run, and adds its copies to a list. Each is its word and a space, when written out.
+pub fn Budget.expand<T: Copy>(edit self, run: Run, item: T, edit items: List<T>) fails ParseError {
+  from item
+
+  @spend(run, run.word.text.size + 1)
+  items.grow_by(run.count, item)
+}
