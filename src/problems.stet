@@ -19,6 +19,9 @@ pub type Problem =
   | uneven_row(Mismatch)
   | uneven_column_sizes(Mismatch)
   | not_a_rectangle(Flaw)
+  | bad_heading
+  | no_such_area(Text)
+  | drawn_twice(Text)
 
 internal fn error_at(word: Word, take problem: Problem) -> ParseError {
   ParseError { line: word.line, column: word.column, problem }
@@ -53,6 +56,10 @@ Problem is Shown {
 
         "{quoted(flaw.name)} isn't one rectangle: it spans {flaw.outline}, but {fault} {flaw.cell}"
       }
+      :bad_heading =>
+        "a heading is an area's path and a colon, alone on a line, such as main.chart:"
+      :no_such_area(path) => "there's no area {quoted(path)} to hold this drawing"
+      :drawn_twice(path) => "{quoted(path)} already holds a drawing"
     }
   }
 }
