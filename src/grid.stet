@@ -1,4 +1,5 @@
 // A grid's tracks, areas and named lines.
+import ./drawing { draw_grid }
 import ./geometry { Axis, Cell, Rect }
 import ./shapes { Flaw, Picture, find_areas }
 import ./sizes { TrackSize }
@@ -59,6 +60,16 @@ pub fn Grid.line_names(self, axis: Axis) -> List<List<Text>> {
   for name, rect in @areas { lines[rect.along(axis).end - 1].push("{name}-end") }
   for name, rect in @areas { lines[rect.along(axis).start - 1].push("{name}-start") }
   lines
+}
+
+// Draws the grid as text that parses to an equal grid.
+pub fn Grid.draw(self) -> Text { draw_grid(self, "") }
+
+// Writes each area's name in its cells.
+internal fn Grid.picture(self) -> Picture {
+  var picture = Picture.blank(@row_sizes.size, @column_sizes.size)
+  for name, rect in @areas { picture.fill(rect, name) }
+  picture
 }
 
 // Only one ending comes off, so "front-end-start" is a line of the area "front-end".

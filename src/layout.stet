@@ -1,4 +1,5 @@
 // A whole drawing, with the drawings inside its areas.
+import ./drawing { draw_grid }
 import ./grid { Grid }
 import ./problems { ParseError, error_at }
 import ./reading { read_grid }
@@ -13,6 +14,13 @@ pub Layout is Equal
 
 // Returns the drawing inside the area at this path, or none if there isn't one.
 pub fn Layout.inside(self, path: Str) -> read Grid? { @nested.get(path) }
+
+// Draws the layout as text that parses to an equal layout. Repeats are written out in full.
+pub fn Layout.draw(self) -> Text {
+  var text = @grid.draw()
+  for path, grid in @nested { text.add("\n{path}:\n{draw_grid(grid, "  ")}") }
+  text
+}
 
 // A heading, without its colon, and the lines below it.
 type Section { heading: Word, lines: List<List<Word>> }

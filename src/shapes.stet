@@ -4,6 +4,20 @@ import ./geometry { Cell, Rect, Span }
 // The name in each cell, row by row. An empty cell has none.
 pub data Picture { rows: List<List<Str?>> }
 
+pub fn Picture.blank(height: Size, width: Size) -> Picture {
+  row: List<Str?> = List.filled(width, none)
+  Picture { rows: List.filled(height, row) }
+}
+
+// The rectangle has to be inside the picture.
+pub fn Picture.fill(edit self, rect: Rect, name: Str) {
+  from name
+
+  for row in rect.rows.start..rect.rows.end {
+    for column in rect.columns.start..rect.columns.end { @rows[row - 1][column - 1] = name }
+  }
+}
+
 // Returns none for a cell that's empty or outside the picture.
 pub fn Picture.name_at(self, row: Int, column: Int) -> Str? {
   if 1 <= row <= @rows.size and 1 <= column <= @rows[row - 1].size {
