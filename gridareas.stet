@@ -5,6 +5,7 @@ pub module
 import ./src/geometry
 import ./src/grid
 import ./src/layout
+import ./src/placement
 import ./src/problems
 import ./src/shapes
 import ./src/sizes
@@ -25,6 +26,7 @@ pub type Problem = problems.Problem
 pub type Mismatch = problems.Mismatch
 pub type Flaw = shapes.Flaw
 pub type FlawKind = shapes.FlawKind
+pub type PlacementError = placement.PlacementError
 
 pub const default_max_expansion: Size = 10_000_000
 

@@ -1,6 +1,8 @@
 // A grid's tracks, areas and named lines.
 import ./drawing { draw_grid }
 import ./geometry { Axis, Cell, Rect }
+import ./placement { PlacementError, read_placement }
+import ./resolving { resolve }
 import ./shapes { Flaw, Picture, find_areas }
 import ./sizes { TrackSize }
 
@@ -60,6 +62,12 @@ pub fn Grid.line_names(self, axis: Axis) -> List<List<Text>> {
   for name, rect in @areas { lines[rect.along(axis).end - 1].push("{name}-end") }
   for name, rect in @areas { lines[rect.along(axis).start - 1].push("{name}-start") }
   lines
+}
+
+// Resolves a placement, such as "main", "from side-end span 2" or "row 1, columns from 2 to -1".
+// README.md lists the forms.
+pub fn Grid.place(self, placement: Str) -> Rect fails PlacementError {
+  resolve(self, read_placement(placement))
 }
 
 // Draws the grid as text that parses to an equal grid.
