@@ -1,4 +1,6 @@
 // Finds the rectangle that each name fills in a table of cells, or a cell that spoils one.
+part proofs/shapes
+
 import ./geometry { Cell, Rect, Span }
 
 // The name in each cell, row by row. An empty cell has none.
@@ -52,15 +54,33 @@ pub data Flaw { name: Text, kind: FlawKind, cell: Cell, outline: Rect }
 // Each cell is read a few times at most, since the rectangles that are found don't overlap, and the
 // first flaw ends the search.
 pub fn find_areas(picture: Picture) -> Map<Text, Rect> fails Flaw {
+  claim if succeeds { picture.shows(result) }
+  claim if fails flaw { picture.has_flaw(flaw) }
+
   var areas = Map<Text, Rect>()
   for row in 1..picture.rows.size + 1 {
+    invariant every name, rect in areas {
+      picture.is_outline(name, rect) and picture.is_solid(name, rect)
+    }
+
+    invariant picture.is_covered_before(areas, row, 1)
+
     for column in 1..picture.rows[row - 1].size + 1 {
+      invariant every name, rect in areas {
+        picture.is_outline(name, rect) and picture.is_solid(name, rect)
+      }
+
+      invariant picture.is_covered_before(areas, row, column)
+
       name = picture.name_at(row, column) else continue
       cell = Cell { row, column }
       if areas.get(name) is some(outline) {
         if not outline.has(cell) { fail Flaw { name, kind: :stray, cell, outline } }
       } else {
+        prove not picture.holds(Cell { row: row - 1, column }, name)
+        prove not picture.holds(Cell { row, column: column - 1 }, name)
         outline = outline_from(picture, name, cell)
+        prove picture.is_outline(name, outline)
         if find_hole(picture, name, outline) is some(hole) {
           fail Flaw { name, kind: :hole, cell: hole, outline }
         }
@@ -84,6 +104,12 @@ fn outline_from(picture: Picture, name: Str, corner: Cell) -> Rect {
 }
 
 fn find_hole(picture: Picture, name: Str, outline: Rect) -> Cell? {
+  claim if result is some(hole) {
+    outline.has(hole) and picture.name_at(hole.row, hole.column) != name
+  } else {
+    picture.is_solid(name, outline)
+  }
+
   for row in outline.rows.start..outline.rows.end {
     for column in outline.columns.start..outline.columns.end {
       if picture.name_at(row, column) != name { return Cell { row, column } }
@@ -91,4 +117,50 @@ fn find_hole(picture: Picture, name: Str, outline: Rect) -> Cell? {
   }
 
   none
+}
+
+// The claims are written in these terms.
+
+spec fn Picture.holds(self, cell: Cell, name: Str) -> Bool {
+  @name_at(cell.row, cell.column) == name
+}
+
+// The name is in every cell of the rectangle, and nowhere else.
+pub spec fn Picture.fills(self, name: Str, rect: Rect) -> Bool {
+  every cell: Cell { @holds(cell, name) == rect.has(cell) }
+}
+
+// Each area is filled by its name, and no name is left without an area.
+pub spec fn Picture.shows(self, areas: Map<Text, Rect>) -> Bool {
+  (every name, rect in areas { @fills(name, rect) }) and every cell: Cell {
+    if @name_at(cell.row, cell.column) is some(name) { areas.has(name) }
+  }
+}
+
+// The name runs along the rectangle's top and left sides, and stops at both ends of each.
+spec fn Picture.is_outline(self, name: Str, rect: Rect) -> Bool {
+  top = rect.rows.start
+  left = rect.columns.start
+  (every row in top..rect.rows.end { @name_at(row, left) == name })
+    and (every column in left..rect.columns.end { @name_at(top, column) == name })
+    and @name_at(top - 1, left) != name
+    and @name_at(rect.rows.end, left) != name
+    and @name_at(top, left - 1) != name
+    and @name_at(top, rect.columns.end) != name
+}
+
+pub spec fn Picture.has_flaw(self, flaw: Flaw) -> Bool {
+  @is_outline(flaw.name, flaw.outline) and match flaw.kind {
+    :hole => flaw.outline.has(flaw.cell) and not @holds(flaw.cell, flaw.name)
+    :stray => not flaw.outline.has(flaw.cell) and @holds(flaw.cell, flaw.name)
+  }
+}
+
+// A good drawing is never refused: a name with a flaw fills no rectangle at all.
+pub proof fn a_flaw_is_real(picture: Picture, flaw: Flaw, rect: Rect) {
+  require picture.has_flaw(flaw)
+
+  claim not picture.fills(flaw.name, rect)
+
+  if picture.fills(flaw.name, rect) { only_rectangle(picture, flaw.name, flaw.outline, rect) }
 }
