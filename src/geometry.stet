@@ -11,6 +11,16 @@ Cell is Shown {
   fn text(self) -> Text { "row {@row}, column {@column}" }
 }
 
+pub spec fn Cell.is_before(self, other: Cell) -> Bool {
+  @row < other.row or (@row == other.row and @column < other.column)
+}
+
+pub spec fn is_in_reading_order(cells: [Cell]) -> Bool {
+  every later in 0..cells.size {
+    every earlier in 0..later { cells[earlier].is_before(cells[later]) }
+  }
+}
+
 // The rows or columns that lie between two grid lines. There's always at least one.
 pub data Span { start: Int, end: Int } where 1 <= start < end
 

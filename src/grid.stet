@@ -1,6 +1,6 @@
 // A grid's tracks, areas and named lines.
 import ./drawing { draw_grid }
-import ./geometry { Axis, Cell, Rect }
+import ./geometry { Axis, Cell, Rect, is_in_reading_order }
 import ./placement { PlacementError, read_placement }
 import ./resolving { resolve }
 import ./shapes { Flaw, Picture, find_areas }
@@ -13,8 +13,31 @@ pub type Grid {
   pub readonly areas: Map<Text, Rect>,
   pub readonly empty_cells: List<Cell>,
 } where row_sizes.size >= 1 and column_sizes.size >= 1
+  // Areas and empty cells cover the grid exactly once. No area reaches outside it, no two areas
+  // share a cell, and each cell that's left over is listed as empty, just once.
+  claim every _, rect in @areas { is_within(rect, @row_sizes.size, @column_sizes.size) }
+  claim are_apart(@areas)
+  claim every cell: Cell {
+    @empty_cells.has(cell)
+      == (1 <= cell.row <= @row_sizes.size
+        and 1 <= cell.column <= @column_sizes.size
+        and every _, rect in @areas { not rect.has(cell) })
+  }
+  claim is_in_reading_order(@empty_cells)
 
 pub Grid is Equal
+
+pub spec fn is_within(rect: Rect, rows: Int, columns: Int) -> Bool {
+  rect.rows.last() <= rows and rect.columns.last() <= columns
+}
+
+spec fn are_apart(areas: Map<Text, Rect>) -> Bool {
+  every name, rect in areas {
+    every other_name, other in areas {
+      name == other_name or every cell: Cell { not (rect.has(cell) and other.has(cell)) }
+    }
+  }
+}
 
 internal fn grid_of(
   picture: Picture,
@@ -24,6 +47,11 @@ internal fn grid_of(
   require row_sizes.size >= 1 and column_sizes.size >= 1
   require picture.rows.size == row_sizes.size
   require every row in picture.rows { row.size == column_sizes.size }
+
+  claim if succeeds { picture.shows(result.areas) }
+  claim if succeeds { identical(result.row_sizes, old row_sizes) }
+  claim if succeeds { identical(result.column_sizes, old column_sizes) }
+  claim if fails flaw { picture.has_flaw(flaw) }
 
   areas = find_areas(picture)
   Grid { row_sizes, column_sizes, areas, empty_cells: picture.empty_cells() }
@@ -40,6 +68,9 @@ pub fn Grid.count(self, axis: Axis) -> Size {
 // Returns the name of the area that has this cell, or none if the cell is empty or outside the
 // grid. It may look at every area.
 pub fn Grid.name_at(self, cell: Cell) -> Str? {
+  claim every name, rect in @areas { rect.has(cell) == (result == name) }
+  claim if result is some(name) { @areas.has(name) }
+
   for name, rect in @areas {
     if rect.has(cell) { return name }
   }

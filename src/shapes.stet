@@ -1,7 +1,7 @@
 // Finds the rectangle that each name fills in a table of cells, or a cell that spoils one.
 part proofs/shapes
 
-import ./geometry { Cell, Rect, Span }
+import ./geometry { Cell, Rect, Span, is_in_reading_order }
 
 // The name in each cell, row by row. An empty cell has none.
 pub data Picture { rows: List<List<Str?>> }
@@ -31,9 +31,16 @@ pub fn Picture.name_at(self, row: Int, column: Int) -> Str? {
 
 // Returns the cells that have no name, in reading order.
 pub fn Picture.empty_cells(self) -> List<Cell> {
+  claim every cell: Cell { result.has(cell) == @is_empty_at(cell) }
+  claim is_in_reading_order(result)
+
   var cells = List<Cell>()
   for row in 1..@rows.size + 1 {
+    invariant @lists_empty_before(cells, Cell { row, column: 1 })
+
     for column in 1..@rows[row - 1].size + 1 {
+      invariant @lists_empty_before(cells, Cell { row, column })
+
       if @name_at(row, column) is none { cells.push(Cell { row, column }) }
     }
   }
@@ -123,6 +130,12 @@ fn find_hole(picture: Picture, name: Str, outline: Rect) -> Cell? {
 
 spec fn Picture.holds(self, cell: Cell, name: Str) -> Bool {
   @name_at(cell.row, cell.column) == name
+}
+
+pub spec fn Picture.is_empty_at(self, cell: Cell) -> Bool {
+  1 <= cell.row <= @rows.size
+    and 1 <= cell.column <= @rows[cell.row - 1].size
+    and @name_at(cell.row, cell.column) is none
 }
 
 // The name is in every cell of the rectangle, and nowhere else.

@@ -39,3 +39,11 @@ spec fn Picture.is_covered_before(self, areas: Map<Text, Rect>, row: Int, column
     }
   }
 }
+
+spec fn Picture.lists_empty_before(self, cells: [Cell], next: Cell) -> Bool {
+  is_in_reading_order(cells)
+    and (every cell in cells { cell.is_before(next) })
+    and every cell: Cell {
+      cells.has(cell) == (cell.is_before(next) and @is_empty_at(cell))
+    }
+}
