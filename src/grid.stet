@@ -82,6 +82,20 @@ pub fn Grid.name_at(self, cell: Cell) -> Str? {
 // gives those two names to its top and bottom among the row lines, and to its left and right among
 // the column lines.
 pub fn Grid.line(self, axis: Axis, name: Str) -> Int? {
+  claim every area, rect in @areas {
+    if name.bytes == area.bytes + "-start".bytes { result == rect.along(axis).start }
+  }
+
+  claim every area, rect in @areas {
+    if name.bytes == area.bytes + "-end".bytes { result == rect.along(axis).end }
+  }
+
+  claim if result is not none {
+    any area, _ in @areas {
+      name.bytes == area.bytes + "-start".bytes or name.bytes == area.bytes + "-end".bytes
+    }
+  }
+
   span = (try @areas.get(try area_of_line(name))).along(axis)
   if name.ends_with("-start") { span.start } else { span.end }
 }
@@ -98,6 +112,8 @@ pub fn Grid.line_names(self, axis: Axis) -> List<List<Text>> {
 // Resolves a placement, such as "main", "from side-end span 2" or "row 1, columns from 2 to -1".
 // README.md lists the forms.
 pub fn Grid.place(self, placement: Str) -> Rect fails PlacementError {
+  claim if succeeds { is_within(result, @row_sizes.size, @column_sizes.size) }
+
   resolve(self, read_placement(placement))
 }
 

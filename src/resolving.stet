@@ -1,11 +1,20 @@
 // Turns a placement into row and column numbers on a grid.
 import ./geometry { Axis, Rect, Span }
-import ./grid { Grid, area_of_line }
+import ./grid { Grid, area_of_line, is_within }
 import ./placement { Line, Number, Placement, PlacementError, Range }
 
 // An axis that's left out takes its tracks from the areas that the other axis names, or has all of
 // the grid's tracks if it names none.
 pub fn resolve(grid: Grid, placement: Placement) -> Rect fails PlacementError {
+  claim if succeeds {
+    is_within(result, grid.row_sizes.size, grid.column_sizes.size)
+  }
+
+  claim if succeeds and placement.rows is some(range) { means(grid, :row, range, result.rows) }
+  claim if succeeds and placement.columns is some(range) {
+    means(grid, :column, range, result.columns)
+  }
+
   Rect {
     rows: resolve_axis(grid, :row, placement.rows, placement.columns),
     columns: resolve_axis(grid, :column, placement.columns, placement.rows),
@@ -43,6 +52,15 @@ fn area_span(grid: Grid, axis: Axis, name: Str) -> Span fails PlacementError {
 }
 
 fn resolve_range(grid: Grid, axis: Axis, range: Range) -> Span fails PlacementError {
+  claim if succeeds {
+    means(grid, axis, range, result) and result.last() <= grid.count(axis)
+  }
+
+  // A range that fits is never refused.
+  claim every span: Span {
+    if means(grid, axis, range, span) and span.last() <= grid.count(axis) { succeeds }
+  }
+
   tracks = grid.count(axis)
   (start, end) = match range {
     :area(name) => return area_span(grid, axis, name)
@@ -76,4 +94,29 @@ fn line_number(grid: Grid, axis: Axis, line: Line) -> Int fails PlacementError {
 // Counts back from `last` if the number is negative.
 fn counted(number: Number, last: Int) -> Int {
   if number < 0 { last + 1 + number } else { number }
+}
+
+// What each form of range says about its span.
+spec fn means(grid: Grid, axis: Axis, range: Range, span: Span) -> Bool {
+  match range {
+    :area(name) => grid.areas.get(name) is some(rect) and span == rect.along(axis)
+    :track(number) => span.count() == 1
+      and if number < 0 {
+        is_line(grid, axis, :numbered(number), span.end)
+      } else {
+        span.start == number
+      }
+    :between(first, last) =>
+      is_line(grid, axis, first, span.start) and is_line(grid, axis, last, span.end)
+    :after(line, count) => is_line(grid, axis, line, span.start) and span.count() == count
+    :before(line, count) => is_line(grid, axis, line, span.end) and span.count() == count
+  }
+}
+
+spec fn is_line(grid: Grid, axis: Axis, line: Line, at: Int) -> Bool {
+  match line {
+    :named(name) => grid.line(axis, name) == at
+    :numbered(number) if number < 0 => grid.count(axis) + 1 - at == -number - 1
+    :numbered(number) => at == number
+  }
 }
