@@ -44,9 +44,8 @@ internal fn grid_of(
   take row_sizes: List<TrackSize>,
   take column_sizes: List<TrackSize>,
 ) -> Grid fails Flaw {
-  require row_sizes.size >= 1 and column_sizes.size >= 1
-  require picture.rows.size == row_sizes.size
-  require every row in picture.rows { row.size == column_sizes.size }
+  proved require row_sizes.size >= 1 and column_sizes.size >= 1
+  proved require picture.has_size(row_sizes.size, column_sizes.size)
 
   claim if succeeds { picture.shows(result.areas) }
   claim if succeeds { identical(result.row_sizes, old row_sizes) }
@@ -122,8 +121,25 @@ pub fn Grid.draw(self) -> Text { draw_grid(self, "") }
 
 // Writes each area's name in its cells.
 internal fn Grid.picture(self) -> Picture {
+  claim result.has_size(@row_sizes.size, @column_sizes.size)
+  claim result.shows(@areas)
+
   var picture = Picture.blank(@row_sizes.size, @column_sizes.size)
-  for name, rect in @areas { picture.fill(rect, name) }
+  for name, rect in @areas {
+    invariant picture.has_size(@row_sizes.size, @column_sizes.size)
+    invariant every done, area in @areas {
+      if not _rest.has(done) { picture.fills(done, area) }
+    }
+
+    invariant every cell: Cell {
+      if picture.name_at(cell.row, cell.column) is some(held) {
+        @areas.has(held) and not _rest.has(held)
+      }
+    }
+
+    picture.fill(rect, name)
+  }
+
   picture
 }
 

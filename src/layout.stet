@@ -4,7 +4,7 @@ import ./grid { Grid }
 import ./problems { ParseError, error_at }
 import ./reading { read_grid }
 import ./repeats { Budget }
-import ./words { Word, is_name, lines_of_words }
+import ./words { Word, Words, is_name, lines_of_words }
 
 // `grid` is the outermost drawing. `nested` has all of the others, in the order they were written,
 // each under its area's path, such as "main" or "main.chart". Being flat, it can hold any depth.
@@ -23,10 +23,10 @@ pub fn Layout.draw(self) -> Text {
 }
 
 // A heading, without its colon, and the lines below it.
-type Section { heading: Word, lines: List<List<Word>> }
+type Section { heading: Word, lines: List<Words> }
 
 pub fn read_layout(text: Str, max_expansion: Size) -> Layout fails ParseError {
-  var outermost = List<List<Word>>(), sections = List<Section>()
+  var outermost = List<Words>(), sections = List<Section>()
   for words in take lines_of_words(text) {
     if read_heading(words) is some(heading) {
       sections.push(Section { heading, lines: [] })

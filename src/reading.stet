@@ -5,18 +5,20 @@ import ./problems { Mismatch, ParseError, error_at }
 import ./repeats { Budget, Run, find_run, read_run }
 import ./shapes { Picture }
 import ./sizes { TrackSize, looks_like_size, parse_size }
-import ./words { Word, is_dots, is_name }
+import ./words { Word, Words, is_dots, is_name }
 
 // A line of cells, which stands for `count` rows. `runs` leaves out the row's size.
-type Row { size: TrackSize, count: Size, runs: List<Run>, cells: List<Str?> }
+type Row { size: TrackSize, count: Size, runs: List<Run>, cells: List<Str?> } where count >= 1
 
 // A line that has only sizes.
 type Ruler { start: Word, sizes: List<TrackSize> }
 
 // A drawing with no rows is reported at `start`.
-pub fn read_grid(lines: [List<Word>], start: Word, edit budget: Budget) -> Grid fails ParseError {
+pub fn read_grid(lines: [Words], start: Word, edit budget: Budget) -> Grid fails ParseError {
   var rows = List<Row>(), ruler: Ruler? = none
   for index, words in lines {
+    invariant every row in rows { 1 <= row.cells.size == rows[0].cells.size }
+
     runs = words.map(read_run)
     if runs.all(is_size) {
       is_on_edge = index == 0 or index == lines.size - 1
@@ -42,6 +44,10 @@ pub fn read_grid(lines: [List<Word>], start: Word, edit budget: Budget) -> Grid 
 fn is_size(run: Run) -> Bool { looks_like_size(run.word.text) }
 
 fn read_row(take runs: List<Run>, edit budget: Budget) -> Row fails ParseError {
+  require not runs.all(is_size)
+
+  claim if succeeds { result.cells.size >= 1 }
+
   edge: Run? = if is_size(runs[0]) {
     runs.remove(0)
   } else if is_size(runs[runs.size - 1]) {
@@ -55,9 +61,9 @@ fn read_row(take runs: List<Run>, edit budget: Budget) -> Row fails ParseError {
   for run in runs { budget.expand(run, read_cell(run.word), edit cells) }
 
   // A count on the row's size repeats the whole row.
-  if edge is some(run) {
-    bytes = runs.sum(each => each.count * (each.word.text.size + 1))
-    budget.spend(run, run.word.text.size + 1 + bytes)
+  if edge is some(copies) {
+    budget.spend(copies, copies.bytes_each())
+    for run in runs { budget.spend(copies, i128(run.count) * run.bytes_each()) }
   }
 
   Row { size, count: edge?.count else 1, runs, cells }
@@ -85,8 +91,14 @@ fn column_sizes(ruler: Ruler?, columns: Size) -> List<TrackSize> fails ParseErro
 }
 
 fn assemble(rows: [Row], take column_sizes: List<TrackSize>) -> Grid fails ParseError {
+  proved require rows.size >= 1 and column_sizes.size >= 1
+  proved require every row in rows { row.cells.size == column_sizes.size }
+
   var picture = Picture { rows: [] }, row_sizes = List<TrackSize>()
-  for row in rows {
+  for index, row in rows {
+    invariant picture.rows.size == row_sizes.size >= index
+    invariant every cells in picture.rows { cells.size == column_sizes.size }
+
     picture.rows.grow_by(row.count, row.cells)
     row_sizes.grow_by(row.count, row.size)
   }

@@ -15,6 +15,9 @@ pub fn read_run(word: Word) -> Run fails ParseError {
   fail error_at(word, :bad_count(word.text))
 }
 
+// Returns how many bytes one copy takes when it's written out, with a space after it.
+pub fn Run.bytes_each(self) -> Size { @word.text.size + 1 }
+
 // Returns the index of the run that holds an item, given how many each holds. Items count from 1.
 pub fn find_run(counts: [Size], item: Int) -> Size? {
   var left = item
@@ -33,16 +36,19 @@ pub type Budget { limit: Size, spent: Size = 0 } where spent <= limit
 pub fn Budget.new(limit: Size) -> Budget { Budget { limit } }
 
 // Pays for all but the first of a run's copies, each of which takes `bytes` to write out.
-pub fn Budget.spend(edit self, run: Run, bytes: Size) fails ParseError {
-  cost = i128(run.count - 1) * bytes
-  if cost > @limit - @spent { fail error_at(run.word, :too_many_repeats(@limit)) }
-  @spent += Int(cost)
+pub fn Budget.spend(edit self, run: Run, bytes: i128) fails ParseError {
+  require bytes >= 0
+
+  copies = run.count - 1
+  if copies == 0 { return }
+  if bytes > (@limit - @spent) / copies { fail error_at(run.word, :too_many_repeats(@limit)) }
+  @spent += copies * Int(bytes)
 }
 
-// Pays for a run, and adds its copies to a list. Each is its word and a space, when written out.
+// Pays for a run, and adds its copies to a list.
 pub fn Budget.expand<T: Copy>(edit self, run: Run, item: T, edit items: List<T>) fails ParseError {
   from item
 
-  @spend(run, run.word.text.size + 1)
+  @spend(run, run.bytes_each())
   items.grow_by(run.count, item)
 }

@@ -92,7 +92,7 @@ fn line_number(grid: Grid, axis: Axis, line: Line) -> Int fails PlacementError {
 }
 
 // Counts back from `last` if the number is negative.
-fn counted(number: Number, last: Int) -> Int {
+fn counted(number: Number, last: Size) -> Int {
   if number < 0 { last + 1 + number } else { number }
 }
 

@@ -7,16 +7,29 @@ import ./geometry { Cell, Rect, Span, is_in_reading_order }
 pub data Picture { rows: List<List<Str?>> }
 
 pub fn Picture.blank(height: Size, width: Size) -> Picture {
+  claim result.has_size(height, width)
+  claim every cell: Cell { result.name_at(cell.row, cell.column) is none }
+
   row: List<Str?> = List.filled(width, none)
   Picture { rows: List.filled(height, row) }
 }
 
-// The rectangle has to be inside the picture.
 pub fn Picture.fill(edit self, rect: Rect, name: Str) {
   from name
 
+  proved require rect.rows.last() <= @rows.size
+  proved require every row in @rows { rect.columns.last() <= row.size }
+
+  claim @is_filled_before(old self, rect, name, Cell { row: rect.rows.end, column: 0 })
+
   for row in rect.rows.start..rect.rows.end {
-    for column in rect.columns.start..rect.columns.end { @rows[row - 1][column - 1] = name }
+    invariant @is_filled_before(old self, rect, name, Cell { row, column: 0 })
+
+    for column in rect.columns.start..rect.columns.end {
+      invariant @is_filled_before(old self, rect, name, Cell { row, column })
+
+      @rows[row - 1][column - 1] = name
+    }
   }
 }
 
@@ -101,6 +114,8 @@ pub fn find_areas(picture: Picture) -> Map<Text, Rect> fails Flaw {
 }
 
 fn outline_from(picture: Picture, name: Str, corner: Cell) -> Rect {
+  require picture.name_at(corner.row, corner.column) == name
+
   var bottom = corner.row + 1, right = corner.column + 1
   while picture.name_at(bottom, corner.column) == name { bottom += 1 }
   while picture.name_at(corner.row, right) == name { right += 1 }
@@ -130,6 +145,29 @@ fn find_hole(picture: Picture, name: Str, outline: Rect) -> Cell? {
 
 spec fn Picture.holds(self, cell: Cell, name: Str) -> Bool {
   @name_at(cell.row, cell.column) == name
+}
+
+pub spec fn Picture.has_size(self, height: Int, width: Int) -> Bool {
+  @rows.size == height and every row in @rows { row.size == width }
+}
+
+// The name has been written in the rectangle's cells up to `next`, and nothing else has changed.
+pub spec fn Picture.is_filled_before(
+  self,
+  before: Picture,
+  rect: Rect,
+  name: Str,
+  next: Cell,
+) -> Bool {
+  @rows.size == before.rows.size
+    and (every at in 0..@rows.size { @rows[at].size == before.rows[at].size })
+    and every cell: Cell {
+      if rect.has(cell) and cell.is_before(next) {
+        @holds(cell, name)
+      } else {
+        @name_at(cell.row, cell.column) == before.name_at(cell.row, cell.column)
+      }
+    }
 }
 
 pub spec fn Picture.is_empty_at(self, cell: Cell) -> Bool {

@@ -4,16 +4,19 @@ import unicode
 // The line and the column count from 1, and the column counts characters.
 pub data Word { text: Str, line: Int, column: Int }
 
+// The words on a line that isn't blank.
+pub type Words = List<Word> where it.size >= 1
+
 const blanks = ascii_set(" \t")
 
 // Returns the words of each line that has any. A # begins a comment.
-pub fn lines_of_words(text: Str) -> List<List<Word>> {
-  var lines = List<List<Word>>()
+pub fn lines_of_words(text: Str) -> List<Words> {
+  var lines = List<Words>()
   for index, line in text.lines() {
     var words = List<Word>(), column = 1
     for part in line.cut('#').0.split_in(blanks) {
       if not part.is_empty() { words.push(Word { text: part, line: index + 1, column }) }
-      column += part.char_count() + 1
+      column = column.checked_add(part.char_count() + 1) else panic("a line fits in memory")
     }
 
     if not words.is_empty() { lines.push(words) }
