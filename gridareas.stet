@@ -37,5 +37,7 @@ pub const default_max_expansion: Size = 10_000_000
 // `max_expansion` is how many bytes the repeat counts may add, if they were written out in full. It
 // keeps a slip such as "a*99999999999" from using up memory. The text itself may be of any size.
 pub fn parse(text: Str, max_expansion: Size = default_max_expansion) -> Layout fails ParseError {
+  claim terminates
+
   layout.read_layout(text, max_expansion)
 }

@@ -38,7 +38,14 @@ Rect is Shown {
   fn text(self) -> Text { "{describe(:row, @rows)}, {describe(:column, @columns)}" }
 }
 
-pub fn Rect.has(self, cell: Cell) -> Bool { @rows.has(cell.row) and @columns.has(cell.column) }
+pub fn Rect.has(self, cell: Cell) -> Bool {
+  // Most of the package's claims rest on this function.
+  claim result
+    == (@rows.start <= cell.row <= @rows.last()
+      and @columns.start <= cell.column <= @columns.last())
+
+  @rows.has(cell.row) and @columns.has(cell.column)
+}
 
 pub fn Rect.along(self, axis: Axis) -> Span {
   match axis {

@@ -111,6 +111,7 @@ pub fn Grid.line_names(self, axis: Axis) -> List<List<Text>> {
 // Resolves a placement, such as "main", "from side-end span 2" or "row 1, columns from 2 to -1".
 // README.md lists the forms.
 pub fn Grid.place(self, placement: Str) -> Rect fails PlacementError {
+  claim terminates
   claim if succeeds { is_within(result, @row_sizes.size, @column_sizes.size) }
 
   resolve(self, read_placement(placement))
