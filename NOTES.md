@@ -11,3 +11,12 @@
 4. If I draw a layout out as text and parse it again, I get the same areas and sizes.
 5. A placement lands on the lines that I named, and never outside the grid.
 6. No drawing or placement crashes or hangs my program. I get a result, or an error that says what's wrong.
+
+## Other rules
+- Names are compared exactly. Case matters, and so does how an accented letter is encoded.
+- A name may end in `-start` or `-end`. After `from` or `to` a word is always a line, and anywhere else it's an area, so the two can't be confused.
+- A nested drawing has its own tracks, and doesn't share its parent's. A placement can name only the areas of the grid that it's resolved on.
+- Nested drawings may come in any order, and an area holds at most one.
+- Only the first error in a text is reported. A name's rectangle is taken from its first cell in reading order, so if that cell is the mistake, the error points to a later one, and gives both.
+- A size's number is kept as the nearest 64-bit float, so `1.50fr` is drawn as `1.5fr`.
+- `draw` leaves an edge bare if all of its sizes are `auto`, and doesn't widen a column for a word that's over 40 characters wide.

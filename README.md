@@ -1,3 +1,101 @@
 # gridareas
 
-A Stet package that parses a layout drawn as rows of names into rectangular areas and named grid lines.
+A Stet package that parses a layout drawn as rows of names into rectangular areas and named grid lines. It gives you row and column numbers and track sizes, and leaves measuring and painting to you.
+
+Add it to a project with `stet add PATH/TO/THIS/FOLDER local/gridareas`.
+
+```stet
+import local/gridareas
+
+const page = """
+        200px  1fr*2
+  60px  head*3
+  1fr   side   main main
+  40px  .      foot foot
+
+  main:
+    chart legend
+  """
+
+fn main() {
+  layout = gridareas.parse(page)
+  for name, rect in layout.grid.areas { Console.print("{name}: {rect}") }  // head: row 1, columns 1-3
+
+  dialog = layout.grid.place("from side-end span 2")
+  Console.print("{dialog.rows.start} {dialog.columns.start} {dialog.columns.count()}")  // 2 2 2
+
+  if layout.inside("main") is some(inner) {
+    Console.print("{inner.place("legend")}")  // row 1, column 2
+  }
+}
+```
+
+demo/main.stet is a longer program.
+
+## Drawings
+
+Each line is a row, and spaces or tabs separate its cells. Blank lines and indentation don't matter, and `#` begins a comment.
+
+| Write | For |
+|-|-|
+| `head`, `front-end`, `图表` | A cell of that area. A name has letters, digits, `_` and `-`, and begins with a letter or `_`. `auto` is a size, and can't be a name. |
+| `.` or `....` | One empty cell |
+| `200px 1fr` on a line of their own | The columns' sizes, one for each, above or below the rows |
+| `60px head head` or `head head 60px` | A row's size. Any size that's left out is `auto`. |
+| `head*3`, `.*2`, `1fr*4` | That cell or column size, so many times |
+| `1fr*3 side main` | That row, three times |
+| `main:` on a line of its own | The drawing inside `main`, which runs to the next heading. It has its own names, sizes and lines. `main.chart:` goes a level deeper. |
+
+A size is `auto`, or a number from 0 up, alone or with one of `fr % px pt mm cm in em rem ch vw vh`.
+
+Every name has to fill one solid rectangle. If one doesn't, as in `head head` above `head main`, the error points to a cell that breaks it:
+
+    line 2, column 6: 'head' isn't one rectangle: it spans rows 1-2, columns 1-2, but is missing from row 2, column 2
+
+## Placements
+
+Rows, columns and lines count from 1, so column 1 lies between lines 1 and 2. A negative number counts back from the end. The area `side` names its top and left lines `side-start`, and its bottom and right lines `side-end`.
+
+| Write | For |
+|-|-|
+| `main` | That area |
+| `row 2`, `column -1` | One row or column |
+| `from side-end to -1` | The tracks between two lines, each given by name or number |
+| `from side-end span 2` | Two tracks after a line. Without `span`, it's one. |
+| `to main-end span 2`, `span 2 to main-end` | Two tracks before a line. Without `span`, it's one. |
+| `rows from head-end span 2` | Any of those, for rows. Without `row` or `rows`, it's for columns. |
+| `rows side, columns from 2 to -1` | Both axes |
+
+If you give only one axis, the other covers the areas that you named, or the whole grid if you named none. A placement may overlap areas. It's refused if it reaches outside the grid, or doesn't end after it starts.
+
+## Calls
+
+| Call | What it gives |
+|-|-|
+| `parse(text)` | A `Layout`. It fails with a `ParseError`, which has a `line` and `column` in the text, and a `problem` to match on. |
+| `layout.grid` | The outermost `Grid` |
+| `layout.inside("main.chart")`, `layout.nested` | The grid inside one area, if it has one, or all of them by path |
+| `layout.draw()`, `grid.draw()` | Text that parses to an equal value. Comments are gone, and repeats are written out. |
+| `grid.areas` | Each name's `Rect`, in reading order. Its `rows` and `columns` are each a `Span`, with the lines `start` and `end`, and `last()` and `count()`. |
+| `grid.empty_cells`, `grid.name_at(cell)` | Each `Cell` that has no name, or one cell's name |
+| `grid.row_sizes`, `grid.column_sizes`, `grid.count(:row)` | Each track's size, such as `:auto` or `:amount(1.5, :fr)`, or how many there are |
+| `grid.line(:column, "side-end")`, `grid.line_names(:row)` | A named line's number, or every line's names |
+| `grid.place(text)` | A `Rect`. It fails with a `PlacementError`. |
+
+So that a slip such as `a*99999999999` can't use up your memory, repeat counts may add at most 10,000,000 bytes, measured as if they were written out. A drawing at that limit takes a few hundred megabytes to parse and draw, so for strangers' drawings pass a lower one, as in `parse(text, max_expansion: 10_000)`. There's no limit on the text itself, or on how deep it nests.
+
+## What's proved
+
+- Once a drawing has been read into cells, each name's area is exactly the cells that hold it, and no name is left out.
+- If those cells are refused, the name in the error fills no rectangle. The cell in the error is a hole in the rectangle that the error gives, or a stray outside it.
+- In every grid, areas and empty cells cover each cell exactly once, and nothing lies outside.
+- `line` gives each area's edges under its `-start` and `-end` names, and knows no other names.
+- Every placement that's accepted is inside the grid. Once its words have been read, each axis that it gives lands on just the lines that it asks for.
+- The cells that `draw` writes out have each name in its own area, and nowhere else.
+- `parse`, `place` and a layout's `draw` always end. No index or sum in the package can go wrong, apart from two assumptions that are checked at run time: that a flaw's cell came from some word of the text, and that a line's length fits in an Int.
+
+## What's only tested
+
+- Reading text: cells, sizes, repeats, headings, the words of a placement, and the line and column in an error.
+- That drawing a layout and parsing it again gives the same areas and sizes. That's tried on generated layouts, and on ones with millions of cells.
+- The axis that a placement leaves out, that a good placement is accepted, and `line_names`.
