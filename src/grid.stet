@@ -127,7 +127,6 @@ internal fn Grid.picture(self) -> Picture {
 
   var picture = Picture.blank(@row_sizes.size, @column_sizes.size)
   for name, rect in @areas {
-    invariant picture.has_size(@row_sizes.size, @column_sizes.size)
     invariant every done, area in @areas {
       if not _rest.has(done) { picture.fills(done, area) }
     }

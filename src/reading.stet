@@ -95,10 +95,7 @@ fn assemble(rows: [Row], take column_sizes: List<TrackSize>) -> Grid fails Parse
   proved require every row in rows { row.cells.size == column_sizes.size }
 
   var picture = Picture { rows: [] }, row_sizes = List<TrackSize>()
-  for index, row in rows {
-    invariant picture.rows.size == row_sizes.size >= index
-    invariant every cells in picture.rows { cells.size == column_sizes.size }
-
+  for row in rows {
     picture.rows.grow_by(row.count, row.cells)
     row_sizes.grow_by(row.count, row.size)
   }

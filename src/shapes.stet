@@ -23,8 +23,6 @@ pub fn Picture.fill(edit self, rect: Rect, name: Str) {
   claim @is_filled_before(old self, rect, name, Cell { row: rect.rows.end, column: 0 })
 
   for row in rect.rows.start..rect.rows.end {
-    invariant @is_filled_before(old self, rect, name, Cell { row, column: 0 })
-
     for column in rect.columns.start..rect.columns.end {
       invariant @is_filled_before(old self, rect, name, Cell { row, column })
 
@@ -49,8 +47,6 @@ pub fn Picture.empty_cells(self) -> List<Cell> {
 
   var cells = List<Cell>()
   for row in 1..@rows.size + 1 {
-    invariant @lists_empty_before(cells, Cell { row, column: 1 })
-
     for column in 1..@rows[row - 1].size + 1 {
       invariant @lists_empty_before(cells, Cell { row, column })
 

@@ -9,6 +9,8 @@ proof fn only_rectangle(picture: Picture, name: Str, outline: Rect, rect: Rect) 
 
   top = outline.rows.start
   left = outline.columns.start
+
+  // The cells on both sides of the outline's four edges fix the rectangle's edges.
   look_at(picture, name, rect, top, left)
   look_at(picture, name, rect, top - 1, left)
   look_at(picture, name, rect, top, left - 1)
