@@ -91,7 +91,7 @@ So that a slip such as `a*99999999999` can't use up your memory, repeat counts m
 - In every grid, areas and empty cells cover each cell exactly once, and nothing lies outside.
 - `line` gives each area's edges under its `-start` and `-end` names, and knows no other names.
 - Every placement that's accepted is inside the grid. Once its words have been read, each axis that it gives lands on just the lines that it asks for.
-- The cells that `draw` writes out have each name in its own area, and nowhere else.
+- `draw` starts from cells that have each name throughout its area, and nowhere else. Writing them as text is only tested.
 - `parse`, `place` and a layout's `draw` always end. No index or sum in the package can go wrong, apart from two assumptions that are checked at run time: that a flaw's cell came from some word of the text, and that a line's length fits in an Int.
 
 ## What's only tested

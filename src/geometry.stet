@@ -48,6 +48,8 @@ pub fn Rect.has(self, cell: Cell) -> Bool {
 }
 
 pub fn Rect.along(self, axis: Axis) -> Span {
+  claim result == if axis == :row { @rows } else { @columns }
+
   match axis {
     :row => @rows
     :column => @columns

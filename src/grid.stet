@@ -58,6 +58,8 @@ internal fn grid_of(
 
 // Returns how many rows or columns the grid has.
 pub fn Grid.count(self, axis: Axis) -> Size {
+  claim result == if axis == :row { @row_sizes.size } else { @column_sizes.size }
+
   match axis {
     :row => @row_sizes.size
     :column => @column_sizes.size

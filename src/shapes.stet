@@ -203,6 +203,13 @@ pub spec fn Picture.has_flaw(self, flaw: Flaw) -> Bool {
   }
 }
 
+// The other claims see a picture only through `name_at`, so this says that it reads the right cell.
+pub proof fn name_at_reads_its_cell(picture: Picture, y: Size, x: Size) {
+  require y < picture.rows.size, x < picture.rows[y].size
+
+  claim picture.name_at(y + 1, x + 1) == picture.rows[y][x]
+}
+
 // A good drawing is never refused: a name with a flaw fills no rectangle at all.
 pub proof fn a_flaw_is_real(picture: Picture, flaw: Flaw, rect: Rect) {
   require picture.has_flaw(flaw)
