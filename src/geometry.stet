@@ -11,7 +11,10 @@ Cell is Shown {
   fn text(self) -> Text { "row {@row}, column {@column}" }
 }
 
-pub spec fn Cell.is_before(self, other: Cell) -> Bool {
+// Whether this cell comes first in reading order.
+pub fn Cell.is_before(self, other: Cell) -> Bool {
+  claim result == ((@row, @column) < (other.row, other.column))
+
   @row < other.row or (@row == other.row and @column < other.column)
 }
 

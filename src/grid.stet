@@ -53,6 +53,10 @@ internal fn grid_of(
   claim if fails flaw { picture.has_flaw(flaw) }
 
   areas = find_areas(picture)
+  prove every name, rect in areas { is_within(rect, row_sizes.size, column_sizes.size) } by {
+    prove picture.holds(Cell { row: rect.rows.last(), column: rect.columns.last() }, name)
+  }
+
   Grid { row_sizes, column_sizes, areas, empty_cells: picture.empty_cells() }
 }
 

@@ -65,40 +65,42 @@ pub type FlawKind = hole | stray
 // down, as the name goes on from that cell.
 pub data Flaw { name: Text, kind: FlawKind, cell: Cell, outline: Rect }
 
-// Returns each name's rectangle, in the order that the names first appear.
+// Returns each name's rectangle, in the order that the names first appear. It fails with the flaw
+// whose cell comes first in reading order.
 //
-// Each cell is read a few times at most, since the rectangles that are found don't overlap, and the
-// first flaw ends the search.
+// Each cell is read a few times at most, since a search for a hole only passes over its own name.
 pub fn find_areas(picture: Picture) -> Map<Text, Rect> fails Flaw {
   claim if succeeds { picture.shows(result) }
-  claim if fails flaw { picture.has_flaw(flaw) }
+  claim if fails flaw {
+    picture.has_flaw(flaw) and picture.is_flawless_before(flaw.cell)
+  }
 
-  var areas = Map<Text, Rect>()
+  // A hole is found ahead of the search, so it waits in case there's a flaw before it.
+  var areas = Map<Text, Rect>(), first_hole: Flaw? = none
   for row in 1..picture.rows.size + 1 {
-    invariant every name, rect in areas {
-      picture.is_outline(name, rect) and picture.is_solid(name, rect)
-    }
-
+    invariant picture.has_outlines(areas, first_hole)
     invariant picture.is_covered_before(areas, row, 1)
 
     for column in 1..picture.rows[row - 1].size + 1 {
-      invariant every name, rect in areas {
-        picture.is_outline(name, rect) and picture.is_solid(name, rect)
-      }
-
+      invariant picture.has_outlines(areas, first_hole)
       invariant picture.is_covered_before(areas, row, column)
 
       name = picture.name_at(row, column) else continue
       cell = Cell { row, column }
       if areas.get(name) is some(outline) {
-        if not outline.has(cell) { fail Flaw { name, kind: :stray, cell, outline } }
+        if not outline.has(cell) {
+          if first_hole is some(hole) and not cell.is_before(hole.cell) {
+            proof nothing_is_missed(picture, areas, first_hole, hole.cell)
+            fail hole
+          }
+
+          proof nothing_is_missed(picture, areas, first_hole, cell)
+          fail Flaw { name, kind: :stray, cell, outline }
+        }
       } else {
-        prove not picture.holds(Cell { row: row - 1, column }, name)
-        prove not picture.holds(Cell { row, column: column - 1 }, name)
         outline = outline_from(picture, name, cell)
-        prove picture.is_outline(name, outline)
-        if find_hole(picture, name, outline) is some(hole) {
-          fail Flaw { name, kind: :hole, cell: hole, outline }
+        if find_hole(picture, name, outline) is some(hole) and is_ahead_of(hole, first_hole) {
+          first_hole = Flaw { name, kind: :hole, cell: hole, outline }
         }
 
         areas[name] = outline
@@ -106,12 +108,26 @@ pub fn find_areas(picture: Picture) -> Map<Text, Rect> fails Flaw {
     }
   }
 
+  if first_hole is some(flaw) {
+    proof nothing_is_missed(picture, areas, first_hole, flaw.cell)
+    fail flaw
+  }
+
   areas
+}
+
+fn is_ahead_of(cell: Cell, found: Flaw?) -> Bool {
+  if found is some(flaw) { cell.is_before(flaw.cell) } else { true }
 }
 
 fn outline_from(picture: Picture, name: Str, corner: Cell) -> Rect {
   require picture.name_at(corner.row, corner.column) == name
+  proved require picture.is_absent_before(name, corner)
 
+  claim picture.is_first_outline(name, result)
+
+  prove not picture.holds(Cell { row: corner.row - 1, column: corner.column }, name)
+  prove not picture.holds(Cell { row: corner.row, column: corner.column - 1 }, name)
   var bottom = corner.row + 1, right = corner.column + 1
   while picture.name_at(bottom, corner.column) == name { bottom += 1 }
   while picture.name_at(corner.row, right) == name { right += 1 }
@@ -122,10 +138,11 @@ fn outline_from(picture: Picture, name: Str, corner: Cell) -> Rect {
 }
 
 fn find_hole(picture: Picture, name: Str, outline: Rect) -> Cell? {
-  claim if result is some(hole) {
-    outline.has(hole) and picture.name_at(hole.row, hole.column) != name
-  } else {
-    picture.is_solid(name, outline)
+  claim if result is some(hole) { outline.has(hole) and not picture.holds(hole, name) }
+  claim every cell: Cell {
+    if outline.has(cell) and not picture.holds(cell, name) {
+      result is some(hole) and not cell.is_before(hole)
+    }
   }
 
   for row in outline.rows.start..outline.rows.end {
@@ -139,7 +156,7 @@ fn find_hole(picture: Picture, name: Str, outline: Rect) -> Cell? {
 
 // The claims are written in these terms.
 
-spec fn Picture.holds(self, cell: Cell, name: Str) -> Bool {
+pub spec fn Picture.holds(self, cell: Cell, name: Str) -> Bool {
   @name_at(cell.row, cell.column) == name
 }
 
@@ -196,10 +213,28 @@ spec fn Picture.is_outline(self, name: Str, rect: Rect) -> Bool {
     and @name_at(top, rect.columns.end) != name
 }
 
+// The outline begins at the name's first cell in reading order.
+spec fn Picture.is_first_outline(self, name: Str, rect: Rect) -> Bool {
+  @is_outline(name, rect)
+    and @is_absent_before(name, Cell { row: rect.rows.start, column: rect.columns.start })
+}
+
+spec fn Picture.is_absent_before(self, name: Str, corner: Cell) -> Bool {
+  every cell: Cell {
+    if cell.is_before(corner) { not @holds(cell, name) }
+  }
+}
+
 pub spec fn Picture.has_flaw(self, flaw: Flaw) -> Bool {
-  @is_outline(flaw.name, flaw.outline) and match flaw.kind {
+  @is_first_outline(flaw.name, flaw.outline) and match flaw.kind {
     :hole => flaw.outline.has(flaw.cell) and not @holds(flaw.cell, flaw.name)
     :stray => not flaw.outline.has(flaw.cell) and @holds(flaw.cell, flaw.name)
+  }
+}
+
+pub spec fn Picture.is_flawless_before(self, cell: Cell) -> Bool {
+  every flaw: Flaw {
+    if @has_flaw(flaw) { not flaw.cell.is_before(cell) }
   }
 }
 

@@ -30,6 +30,14 @@ expect outcome("ab/aa") == "a has a stray at row 2, column 2"
 expect outcome("ba/aa") == "a has a stray at row 2, column 1"
 expect outcome("abc/dea") == "a has a stray at row 2, column 3"
 
+// A name's hole isn't reported ahead of another name's flaw in an earlier cell.
+expect outcome("aab.b/a....") == "b has a stray at row 1, column 5"
+expect outcome("aabb/aab./a...") == "b has a hole at row 2, column 4"
+expect outcome("aa./a../..a") == "a has a hole at row 2, column 2"
+
+// Where one cell breaks two names, it's reported as a hole.
+expect outcome("aab/abb") == "a has a hole at row 2, column 2"
+
 fn cells_named(picture: Picture, name: Str) -> List<Cell> {
   var cells = List<Cell>()
   for y, row in picture.rows {

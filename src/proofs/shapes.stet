@@ -26,9 +26,50 @@ proof fn look_at(picture: Picture, name: Str, rect: Rect, row: Int, column: Int)
   claim picture.holds(Cell { row, column }, name) == rect.has(Cell { row, column })
 }
 
-spec fn Picture.is_solid(self, name: Str, rect: Rect) -> Bool {
-  every cell: Cell {
-    if rect.has(cell) { @holds(cell, name) }
+// Each area is its name's outline, and `first_hole` is the first hole in any of them.
+spec fn Picture.has_outlines(self, areas: Map<Text, Rect>, first_hole: Flaw?) -> Bool {
+  (every name, rect in areas { @is_first_outline(name, rect) })
+    and (if first_hole is some(hole) { @has_flaw(hole) })
+    and every name, rect in areas {
+      every cell: Cell {
+        if rect.has(cell) and not @holds(cell, name) {
+          first_hole is some(hole) and not cell.is_before(hole.cell)
+        }
+      }
+    }
+}
+
+// A name has only one outline that begins at its first cell.
+proof fn only_outline(picture: Picture, name: Str, a: Rect, b: Rect) {
+  require picture.is_first_outline(name, a), picture.is_first_outline(name, b)
+
+  claim a == b
+
+  prove picture.holds(Cell { row: a.rows.start, column: a.columns.start }, name)
+  prove picture.holds(Cell { row: b.rows.start, column: b.columns.start }, name)
+  prove a.rows.start == b.rows.start and a.columns.start == b.columns.start
+}
+
+// There's no flaw before a cell that the search has reached, unless it's the hole that's waiting.
+proof fn nothing_is_missed(
+  picture: Picture,
+  areas: Map<Text, Rect>,
+  first_hole: Flaw?,
+  next: Cell,
+) {
+  require picture.has_outlines(areas, first_hole)
+  require picture.is_covered_before(areas, next.row, next.column)
+  require if first_hole is some(hole) { not hole.cell.is_before(next) }
+
+  claim picture.is_flawless_before(next)
+
+  prove every flaw: Flaw {
+    if picture.has_flaw(flaw) { not flaw.cell.is_before(next) }
+  } by {
+    corner = Cell { row: flaw.outline.rows.start, column: flaw.outline.columns.start }
+    prove picture.holds(corner, flaw.name)
+    prove not flaw.cell.is_before(corner)
+    if areas.get(flaw.name) is some(rect) { only_outline(picture, flaw.name, rect, flaw.outline) }
   }
 }
 
