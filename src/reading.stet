@@ -3,70 +3,139 @@ import ./geometry { Cell }
 import ./grid { Grid, grid_of }
 import ./problems { Mismatch, ParseError, error_at }
 import ./repeats { Budget, Run, find_run, read_run }
-import ./shapes { Picture }
+import ./shapes { Flaw, Picture, find_areas }
 import ./sizes { TrackSize, looks_like_size, parse_size }
 import ./words { Word, Words, is_dots, is_name }
 
 // A line of cells, which stands for `count` rows. `runs` leaves out the row's size.
-type Row { size: TrackSize, count: Size, runs: List<Run>, cells: List<Str?> } where count >= 1
+type Row { size: TrackSize = :auto, count: Size = 1, runs: List<Run>, cells: List<Str?> }
+  where count >= 1 and cells.size >= 1
 
 // A line that has only sizes.
 type Ruler { start: Word, sizes: List<TrackSize> }
 
-// A drawing with no rows is reported at `start`.
+// The lines of a drawing that have been read so far. They agree on how many columns there are.
+type Draft { rows: List<Row> = [], ruler: Ruler? = none }
+  claim every row in @rows { row.cells.size == @rows[0].cells.size }
+  claim every row in @rows {
+    if @ruler is some(ruler) { ruler.sizes.size == row.cells.size }
+  }
+
+// Fails at the first line that's wrong. A drawing with no rows is reported at `start`.
 pub fn read_grid(lines: [Words], start: Word, edit budget: Budget) -> Grid fails ParseError {
-  var rows = List<Row>(), ruler: Ruler? = none
+  claim terminates
+
+  var draft = Draft {}
   for index, words in lines {
-    invariant every row in rows { 1 <= row.cells.size == rows[0].cells.size }
-
-    runs = words.map(read_run)
-    if runs.all(is_size) {
-      is_on_edge = index == 0 or index == lines.size - 1
-      if ruler is not none or not is_on_edge { fail error_at(words[0], :misplaced_column_sizes) }
-      var sizes = List<TrackSize>()
-      for run in runs { budget.expand(run, read_size(run.word), edit sizes) }
-      ruler = Ruler { start: words[0], sizes }
-    } else {
-      row = read_row(runs, edit budget)
-      if rows.first() is some(first) and row.cells.size != first.cells.size {
-        cells = Mismatch { expected: first.cells.size, found: row.cells.size }
-        fail error_at(words[0], :uneven_row(cells))
-      }
-
-      rows.push(row)
+    is_on_edge = index == 0 or index == lines.size - 1
+    draft.read_line(words, is_on_edge, edit budget) catch e {
+      // Shapes haven't been checked yet, and a flaw in the rows above this line comes first.
+      _ = find_areas(picture_of(draft.rows)) catch flaw { fail flaw_error(draft.rows, flaw) }
+      fail e
     }
   }
 
-  first = rows.first() else fail error_at(start, :no_rows)
-  assemble(rows, column_sizes(ruler, first.cells.size))
+  if draft.rows.is_empty() { fail error_at(start, :no_rows) }
+  draft.grid()
 }
 
-fn is_size(run: Run) -> Bool { looks_like_size(run.word.text) }
+// A line that's refused isn't added.
+fn Draft.read_line(edit self, words: Words, is_on_edge: Bool, edit budget: Budget)
+    fails ParseError {
+  from words
 
-fn read_row(take runs: List<Run>, edit budget: Budget) -> Row fails ParseError {
-  require not runs.all(is_size)
-
-  claim if succeeds { result.cells.size >= 1 }
-
-  edge: Run? = if is_size(runs[0]) {
-    runs.remove(0)
-  } else if is_size(runs[runs.size - 1]) {
-    runs.pop()
+  if words.all(is_size) {
+    if @ruler is not none or not is_on_edge { fail error_at(words[0], :misplaced_column_sizes) }
+    ruler = read_ruler(words, edit budget)
+    if @rows.first() is some(first) { ruler.check_fits(first) }
+    @ruler = ruler
   } else {
-    none
+    row = read_row(words, edit budget)
+    if @rows.first() is some(first) and row.cells.size != first.cells.size {
+      cells = Mismatch { expected: first.cells.size, found: row.cells.size }
+      fail error_at(words[0], :uneven_row(cells))
+    }
+
+    if @ruler is some(ruler) { ruler.check_fits(row) }
+    @rows.push(row)
+  }
+}
+
+fn Draft.grid(self) -> Grid fails ParseError {
+  require @rows.size >= 1
+
+  var row_sizes = List<TrackSize>()
+  for at, row in @rows {
+    invariant row_sizes.size == @rows[..at].sum(each => each.count)
+
+    row_sizes.grow_by(row.count, row.size)
   }
 
-  size = if edge is some(run) { read_size(run.word) } else { TrackSize.auto }
-  var cells = List<Str?>()
-  for run in runs { budget.expand(run, read_cell(run.word), edit cells) }
+  column_sizes = @ruler?.sizes else List.filled(@rows[0].cells.size, TrackSize.auto)
+  grid_of(picture_of(@rows), row_sizes, column_sizes) catch flaw { fail flaw_error(@rows, flaw) }
+}
 
-  // A count on the row's size repeats the whole row.
-  if edge is some(copies) {
-    budget.spend(copies, copies.bytes_each())
-    for run in runs { budget.spend(copies, i128(run.count) * run.bytes_each()) }
+fn is_size(word: Word) -> Bool { looks_like_size(word.text.cut('*').0) }
+
+fn read_ruler(words: Words, edit budget: Budget) -> Ruler fails ParseError {
+  from words
+
+  var sizes = List<TrackSize>()
+  for word in words {
+    run = read_run(word)
+    budget.expand(run, read_size(run.word), edit sizes)
   }
 
-  Row { size, count: edge?.count else 1, runs, cells }
+  Ruler { start: words[0], sizes }
+}
+
+fn Ruler.check_fits(self, row: Row) fails ParseError {
+  if @sizes.size != row.cells.size {
+    sizes = Mismatch { expected: row.cells.size, found: @sizes.size }
+    fail error_at(@start, :uneven_column_sizes(sizes))
+  }
+}
+
+// Reads the words from left to right, so that the first bad one is reported.
+fn read_row(words: Words, edit budget: Budget) -> Row fails ParseError {
+  from words
+
+  require not words.all(is_size)
+
+  last = words.size - 1
+  if is_size(words[0]) {
+    edge = read_run(words[0])
+    size = read_size(edge.word)
+    read_cells(words[1..], edit budget).sized(size, edge, edit budget)
+  } else if is_size(words[last]) {
+    row = read_cells(words[..last], edit budget)
+    edge = read_run(words[last])
+    row.sized(read_size(edge.word), edge, edit budget)
+  } else {
+    read_cells(words, edit budget)
+  }
+}
+
+fn read_cells(words: [Word], edit budget: Budget) -> Row fails ParseError {
+  from words
+
+  require words.size >= 1
+
+  var runs = List<Run>(), cells = List<Str?>()
+  for word in words {
+    run = read_run(word)
+    budget.expand(run, read_cell(run.word), edit cells)
+    runs.push(run)
+  }
+
+  Row { runs, cells }
+}
+
+// A count on the row's size repeats the whole row.
+fn Row.sized(take self, size: TrackSize, edge: Run, edit budget: Budget) -> Row fails ParseError {
+  budget.spend(edge, edge.bytes_each())
+  for run in @runs { budget.spend(edge, i128(run.count) * run.bytes_each()) }
+  Row { ..self, size, count: edge.count }
 }
 
 fn read_size(word: Word) -> TrackSize fails ParseError {
@@ -80,30 +149,18 @@ fn read_cell(word: Word) -> Str? fails ParseError {
   word.text
 }
 
-fn column_sizes(ruler: Ruler?, columns: Size) -> List<TrackSize> fails ParseError {
-  given = ruler else return List.filled(columns, TrackSize.auto)
-  if given.sizes.size != columns {
-    sizes = Mismatch { expected: columns, found: given.sizes.size }
-    fail error_at(given.start, :uneven_column_sizes(sizes))
-  }
+fn picture_of(rows: [Row]) -> Picture {
+  claim result.rows.size == rows.sum(row => row.count)
+  claim every cells in result.rows { rows.any(row => row.cells.size == cells.size) }
 
-  given.sizes
+  var picture = Picture { rows: [] }
+  for row in rows { picture.rows.grow_by(row.count, row.cells) }
+  picture
 }
 
-fn assemble(rows: [Row], take column_sizes: List<TrackSize>) -> Grid fails ParseError {
-  proved require rows.size >= 1 and column_sizes.size >= 1
-  proved require every row in rows { row.cells.size == column_sizes.size }
-
-  var picture = Picture { rows: [] }, row_sizes = List<TrackSize>()
-  for row in rows {
-    picture.rows.grow_by(row.count, row.cells)
-    row_sizes.grow_by(row.count, row.size)
-  }
-
-  grid_of(picture, row_sizes, column_sizes) catch flaw {
-    word = word_for(rows, flaw.cell) else panic("a flaw's cell is in the picture")
-    fail error_at(word, :not_a_rectangle(flaw))
-  }
+fn flaw_error(rows: [Row], take flaw: Flaw) -> ParseError {
+  word = word_for(rows, flaw.cell) else panic("a flaw's cell is in the picture")
+  error_at(word, :not_a_rectangle(flaw))
 }
 
 // Returns the word that a cell came from.
