@@ -17,6 +17,8 @@
 - A name may end in `-start` or `-end`. After `from` or `to` a word is always a line, and anywhere else it's an area, so the two can't be confused.
 - A nested drawing has its own tracks, and doesn't share its parent's. A placement can name only the areas of the grid that it's resolved on.
 - Nested drawings may come in any order, and an area holds at most one.
-- Only the first error in a text is reported. A name's rectangle is taken from its first cell in reading order, so if that cell is the mistake, the error points to a later one, and gives both.
+- Only one error is reported, and it's on the first line that's wrong. On that line, the leftmost bad word comes first, then the line's length, and then the leftmost cell that breaks a rectangle.
+- A line isn't blamed for disagreeing with a part that can't be read. So column sizes aren't compared with a row that has a bad word, a heading isn't looked up in a drawing that's refused, and a drawing with a bad line isn't said to have no rows.
+- A name's rectangle is taken from its first cell in reading order, so if that cell is the mistake, the error points to a later one, and gives both. If a line further down can't be read, the rectangle stops above it.
 - A size's number is kept as the nearest 64-bit float, so `1.50fr` is drawn as `1.5fr`.
 - `draw` leaves an edge bare if all of its sizes are `auto`, and doesn't widen a column for a word that's over 40 characters wide.

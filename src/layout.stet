@@ -24,48 +24,70 @@ pub fn Layout.draw(self) -> Text {
   text
 }
 
-// A heading, without its colon, and the lines below it.
-type Section { heading: Word, lines: List<Words> }
-
+// Fails at the first line that's wrong.
 pub fn read_layout(text: Str, max_expansion: Size) -> Layout fails ParseError {
-  var outermost = List<Words>(), sections = List<Section>()
-  for words in take lines_of_words(text) {
-    if read_heading(words) is some(heading) {
-      sections.push(Section { heading, lines: [] })
-    } else if sections.is_empty() {
-      outermost.push(words)
-    } else {
-      sections[sections.size - 1].lines.push(words)
+  lines = lines_of_words(text)
+  var budget = Budget.new(max_expansion)
+  grid = read_grid(drawing_at(lines, 0), Word { text: "", line: 1, column: 1 }, edit budget)
+
+  // Reading goes on past an error, since a heading above it may depend on a drawing below it.
+  var nested = Map<Text, Grid>(), refused = Set<Text>(), first_error: ParseError? = none
+  for at, words in lines {
+    heading = heading_of(words) else continue
+    nested[heading.text] = read_nested(lines, at, heading, nested, edit budget) catch e {
+      refused.add(heading.text)
+      if first_error is none { first_error = e }
+      continue
     }
   }
 
-  var budget = Budget.new(max_expansion), nested = Map<Text, Grid>()
-  grid = read_grid(outermost, Word { text: "", line: 1, column: 1 }, edit budget)
-  for section in sections {
-    path = section.heading.text
-    if nested.has(path) { fail error_at(section.heading, :drawn_twice(path)) }
-    nested[path] = read_grid(section.lines, section.heading, edit budget)
+  for words in lines {
+    heading = heading_of(words) else continue
+    if first_error is some(e) and e.line <= heading.line { break }
+    (parent, name) = heading.text.cut_last('.')
+    if name is not none and refused.has(parent) { continue }
+    if not has_area(grid, nested, heading.text) {
+      fail error_at(heading, :no_such_area(heading.text))
+    }
   }
 
-  // This waits until all are read, so that they may come in any order.
-  layout = Layout { grid, nested }
-  if sections.first_where(section => not layout.has_area(section.heading.text)) is some(orphan) {
-    fail error_at(orphan.heading, :no_such_area(orphan.heading.text))
-  }
-
-  layout
+  if first_error is some(e) { fail e }
+  Layout { grid, nested }
 }
 
-// Returns none if the line isn't meant as a heading.
-fn read_heading(words: [Word]) -> Word? fails ParseError {
-  word = try words.first()
-  path = try word.text.strip_suffix(":")
-  if words.size > 1 or not path.split('.').all(is_name) { fail error_at(word, :bad_heading) }
-  Word { ..word, text: path }
+// Returns a heading without its colon, or none if the line isn't meant as a heading.
+fn heading_of(words: Words) -> Word? {
+  from words
+
+  Word { ..words[0], text: try words[0].text.strip_suffix(":") }
 }
 
-fn Layout.has_area(self, path: Str) -> Bool {
+// Returns the lines from `start` up to the next heading.
+fn drawing_at(lines: [Words], start: Size) -> [Words] {
+  require start <= lines.size
+
+  rest = lines[start..]
+  rest[..rest.find_where(words => heading_of(words) is not none) else rest.size]
+}
+
+// Reads the drawing whose heading is `lines[at]`.
+fn read_nested(
+  lines: [Words],
+  at: Size,
+  heading: Word,
+  nested: Map<Text, Grid>,
+  edit budget: Budget,
+) -> Grid fails ParseError {
+  require at < lines.size
+
+  path = heading.text
+  if lines[at].size > 1 or not path.split('.').all(is_name) { fail error_at(heading, :bad_heading) }
+  if nested.has(path) { fail error_at(heading, :drawn_twice(path)) }
+  read_grid(drawing_at(lines, at + 1), heading, edit budget)
+}
+
+fn has_area(outermost: Grid, nested: Map<Text, Grid>, path: Str) -> Bool {
   (parent, last) = path.cut_last('.')
-  name = last else return @grid.areas.has(path)
-  @inside(parent) is some(grid) and grid.areas.has(name)
+  name = last else return outermost.areas.has(path)
+  nested.get(parent) is some(grid) and grid.areas.has(name)
 }

@@ -35,3 +35,25 @@ test "a line isn't blamed for disagreeing with one that can't be read" {
   expect parse("1fr\na b,") fails ParseError { line: 2, column: 3, problem: :bad_name("b,") }
   expect parse("\n3d") fails ParseError { line: 2, column: 1, problem: :bad_size("3d") }
 }
+
+test "a bad heading isn't reported ahead of a mistake above it" {
+  expect parse("a b a\nb: c") fails ParseError { line: 1, column: 5, problem: :not_a_rectangle(_) }
+  expect parse("a\na:\nb,\na..b:") fails ParseError { line: 3, column: 1, problem: :bad_name("b,") }
+}
+
+test "a heading with no area is reported ahead of any mistake below it" {
+  text = each(
+    "a\nb:\nc,",
+    "a\nb:\nc\na: d",
+    "a\na.b:\nc d c",
+    "a\na.b:\nc,\na:\nd",  // The parent that lacks it comes after the other mistake.
+  )
+
+  expect parse(text) fails ParseError { line: 2, column: 1, problem: :no_such_area(_) }
+}
+
+test "a heading isn't blamed when it's the parent's drawing that's wrong" {
+  expect parse("a\na.b:\nc\na:\nb,") fails ParseError { line: 5, problem: :bad_name("b,"), .. }
+  expect parse("a\na.b:\nc\na: b") fails ParseError { line: 4, problem: :bad_heading, .. }
+  expect parse("a\na.b:\nc,\na:\nb,") fails ParseError { line: 3, problem: :bad_name("c,"), .. }
+}
