@@ -108,10 +108,44 @@ pub fn Grid.line(self, axis: Axis, name: Str) -> Int? {
 // Returns every line's names, so that line 1's are at index 0. On a line, the areas that end there
 // come before those that start.
 pub fn Grid.line_names(self, axis: Axis) -> List<List<Text>> {
+  // A name is listed on a line just if `line` gives that line for it.
+  claim result.size == @count(axis) + 1
+  claim every at, names in result {
+    every name in names { @line(axis, name) == at + 1 }
+  }
+
+  claim every name: Text {
+    if @line(axis, name) is some(number) {
+      result.get(number - 1) is some(names) and names.has(name)
+    }
+  }
+
   var lines = List.filled(@count(axis) + 1, List<Text>())
-  for name, rect in @areas { lines[rect.along(axis).end - 1].push("{name}-end") }
-  for name, rect in @areas { lines[rect.along(axis).start - 1].push("{name}-start") }
+  for name, rect in @areas {
+    invariant lines.size == @count(axis) + 1
+    invariant every done, area in @areas {
+      _rest.has(done) or is_listed(lines, area.along(axis).end, done, "-end")
+    }
+
+    lines[rect.along(axis).end - 1].push("{name}-end")
+  }
+
+  for name, rect in @areas {
+    invariant lines.size == @count(axis) + 1
+    invariant every done, area in @areas { is_listed(lines, area.along(axis).end, done, "-end") }
+    invariant every done, area in @areas {
+      _rest.has(done) or is_listed(lines, area.along(axis).start, done, "-start")
+    }
+
+    lines[rect.along(axis).start - 1].push("{name}-start")
+  }
+
   lines
+}
+
+spec fn is_listed(lines: [List<Text>], line: Int, area: Str, ending: Str) -> Bool {
+  1 <= line <= lines.size
+    and any name in lines[line - 1] { name.bytes == area.bytes + ending.bytes }
 }
 
 // Resolves a placement, such as "main", "from side-end span 2" or "row 1, columns from 2 to -1".

@@ -29,5 +29,14 @@ test "each line lists its names" {
     ["head-end", "front-end-end"],
   ]
 
-  expect sample().line_names(:row).map(names => names.size) == [1, 3, 2]
+  expect sample().line_names(:row) == [
+    ["head-start"],
+    ["head-end", "side-start", "front-end-start"],
+    ["side-end", "front-end-end"],
+  ]
+}
+
+test "a line that no area touches has no names" {
+  grid = grid_of(Picture { rows: [[none, none, "a"]] }, [:auto], [:auto, :auto, :auto])
+  expect grid.line_names(:column) == [[], [], ["a-start"], ["a-end"]]
 }
