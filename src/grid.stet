@@ -2,7 +2,7 @@
 import ./drawing { draw_grid }
 import ./geometry { Axis, Cell, Rect, is_in_reading_order }
 import ./placement { PlacementError, read_placement }
-import ./resolving { resolve }
+import ./resolving { lands_on, resolve }
 import ./shapes { Flaw, Picture, find_areas }
 import ./sizes { TrackSize }
 
@@ -153,6 +153,14 @@ spec fn is_listed(lines: [List<Text>], line: Int, area: Str, ending: Str) -> Boo
 pub fn Grid.place(self, placement: Str) -> Rect fails PlacementError {
   claim terminates
   claim if succeeds { is_within(result, @row_sizes.size, @column_sizes.size) }
+
+  // Once its words are read, it's accepted just if it fits, and lands where it asks on both axes.
+  claim if succeeds { lands_on(self, read_placement(placement), result) }
+  claim every rect: Rect {
+    if read_placement(placement) returns asked and lands_on(self, asked, rect) {
+      succeeds and result == rect
+    }
+  }
 
   resolve(self, read_placement(placement))
 }
