@@ -1,4 +1,5 @@
-import gridareas { Cell, Rect, Span, TrackSize, Unit, parse }
+import gridareas { Grid, parse }
+import ./plans { LayoutPlan, Plan }
 
 test "a layout is drawn with its columns lined up" {
   layout = parse("head*3 60px\nside ... main\n200.0px .5fr auto\nmain:\n1fr*2 图表 a\nbelow b")
@@ -39,76 +40,40 @@ test "odd drawings read back the same" {
   expect parse(layout.draw(), max_expansion: 0) == layout
 }
 
-type Small = Int where 1 <= it <= 6
-type Amount = F64 where 0.0 < it < F64.infinity()
-
-// A grid's tracks, and rectangles to try in it. Any that don't fit or would overlap are left out.
-type Plan {
-  first_row: (Amount, Unit)?,
-  first_column: (Amount, Unit)?,
-  rows: Small,
-  columns: Small,
-  stamps: List<(Small, Small, Small, Small)>,
-}
-
-fn Plan.areas(self) -> Map<Text, Rect> {
-  var areas = Map<Text, Rect>()
-  for index, (top, left, bottom, right) in @stamps {
-    rect = Rect { rows: span_in(top, bottom, @rows), columns: span_in(left, right, @columns) }
-    if not @cells().any(cell => rect.has(cell) and areas.any((_, other) => other.has(cell))) {
-      areas["area{index}"] = rect
-    }
-  }
-
-  areas
-}
-
-fn span_in(a: Small, b: Small, tracks: Small) -> Span {
-  Span { start: min(a % tracks, b % tracks) + 1, end: max(a % tracks, b % tracks) + 2 }
-}
-
-fn Plan.cells(self) -> List<Cell> {
-  List.filled_by(@rows * @columns, at => Cell { row: at / @columns + 1, column: at % @columns + 1 })
-}
-
-fn sizes(first: (Amount, Unit)?, count: Small) -> List<TrackSize> {
-  var all = List.filled(count, TrackSize.auto)
-  if first is some((number, unit)) { all[0] = :amount(number, unit) }
-  all
-}
-
-// Unlike `draw`, this puts the sizes on the right and at the bottom, and uses repeat counts.
-fn Plan.text(self) -> Text {
-  areas = @areas()
-  var text = ""
-  for index, size in sizes(@first_row, @rows) {
-    names = @cells()
-      .filter(cell => cell.row == index + 1)
-      .map(cell => areas.keys().first_where(name => areas[name].has(cell)) else ".")
-    for run in names.chunks_by(name => name) { text.add("{run[0]}*{run.size} ") }
-    text.add("{size}\n")
-  }
-
-  text + sizes(@first_column, @columns).map(size => "{size}").join(" ") + "\n"
-}
-
-test "a planned layout parses to its plan, and reads back the same" (outer: Plan, inner: Plan) {
-  var text = outer.text()
-  for name, _ in outer.areas() { text.add("{name}:\n{inner.text()}") }
-  layout = parse(text)
-  grid = layout.grid
-  expect grid.areas == outer.areas()
-  expect grid.row_sizes == sizes(outer.first_row, outer.rows)
-  expect grid.column_sizes == sizes(outer.first_column, outer.columns)
-  expect layout.nested.keys() == outer.areas().keys()
-  expect layout.nested.all((_, nested) => nested.areas == inner.areas())
-  for cell in outer.cells() {
+fn expect_as_planned(grid: Grid, plan: Plan) {
+  expect grid.areas == plan.areas()
+  expect grid.row_sizes == plan.row_sizes() and grid.column_sizes == plan.column_sizes()
+  for cell in plan.cells() {
     expect grid.areas.count((_, rect) => rect.has(cell)) + grid.empty_cells.count(c => c == cell)
       == 1
   }
 
+  corners = grid.areas.map((_, rect) => (rect.rows.start, rect.columns.start))
+  expect corners.is_sorted()
+}
+
+test "a planned layout parses to its plan, and reads back the same" (plan: LayoutPlan) {
+  layout = parse(plan.text())
   again = parse(layout.draw(), max_expansion: 0)
   expect again == layout and again.draw() == layout.draw()
+
+  // Each is compared with the plan too, so that this doesn't rest on how layouts are compared.
+  for parsed in [layout, again] {
+    expect_as_planned(parsed.grid, plan.outermost)
+    expect parsed.nested.keys() == plan.nested().map(((path, _)) => path)
+    for (path, inner) in plan.nested() {
+      grid = parsed.inside(path) else panic("{path} is drawn")
+      expect_as_planned(grid, inner)
+      expect parse(grid.draw(), max_expansion: 0).grid == grid
+    }
+  }
+}
+
+test "one size among autos reads back, wherever it is" {
+  at = each(0..3)
+  sizes = List.filled_by(3, index => if index == at { "0" } else { "auto" })
+  layout = parse(each("{sizes.join(" ")}\na*3", sizes.map(size => "{size} a\n").join("")))
+  expect parse(layout.draw()) == layout
 }
 
 table Piece | text: Str {
