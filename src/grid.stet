@@ -5,6 +5,7 @@ import ./placement { PlacementError, read_placement }
 import ./resolving { lands_on, resolve }
 import ./shapes { Flaw, Picture, find_areas }
 import ./sizes { TrackSize }
+import ./words { is_area_name }
 
 // The sizes are listed from the top and from the left. Areas and empty cells are in reading order.
 pub type Grid {
@@ -24,11 +25,21 @@ pub type Grid {
         and every _, rect in @areas { not rect.has(cell) })
   }
   claim is_in_reading_order(@empty_cells)
+  // It has only names and sizes that a drawing can hold.
+  claim every name, _ in @areas { is_area_name(name) }
+  claim every size in @row_sizes { size.can_be_written() }
+  claim every size in @column_sizes { size.can_be_written() }
 
 pub Grid is Equal
 
 pub spec fn is_within(rect: Rect, rows: Int, columns: Int) -> Bool {
   rect.rows.last() <= rows and rect.columns.last() <= columns
+}
+
+pub spec fn has_area_names(cells: [Str?]) -> Bool {
+  every cell in cells {
+    if cell is some(name) { is_area_name(name) }
+  }
 }
 
 spec fn are_apart(areas: Map<Text, Rect>) -> Bool {
@@ -46,6 +57,9 @@ internal fn grid_of(
 ) -> Grid fails Flaw {
   proved require row_sizes.size >= 1 and column_sizes.size >= 1
   proved require picture.has_size(row_sizes.size, column_sizes.size)
+  proved require every row in picture.rows { has_area_names(row) }
+  proved require every size in row_sizes { size.can_be_written() }
+  proved require every size in column_sizes { size.can_be_written() }
 
   claim if succeeds { picture.shows(result.areas) }
   claim if succeeds { identical(result.row_sizes, old row_sizes) }
@@ -53,7 +67,9 @@ internal fn grid_of(
   claim if fails flaw { picture.has_flaw(flaw) }
 
   areas = find_areas(picture)
-  prove every name, rect in areas { is_within(rect, row_sizes.size, column_sizes.size) } by {
+  prove every name, rect in areas {
+    is_within(rect, row_sizes.size, column_sizes.size) and is_area_name(name)
+  } by {
     prove picture.holds(Cell { row: rect.rows.last(), column: rect.columns.last() }, name)
   }
 

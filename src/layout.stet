@@ -9,6 +9,8 @@ import ./words { Word, Words, is_name, lines_of_words }
 // `grid` is the outermost drawing. `nested` has all of the others, in the order they were written,
 // each under its area's path, such as "main" or "main.chart". Being flat, it can hold any depth.
 pub type Layout { pub readonly grid: Grid, pub readonly nested: Map<Text, Grid> }
+  // Each nested drawing is in an area of its parent, under a path that a heading can hold.
+  claim every path, _ in @nested { has_area(@grid, @nested, path) and is_path(path) }
 
 pub Layout is Equal
 
@@ -33,6 +35,11 @@ pub fn read_layout(text: Str, max_expansion: Size) -> Layout fails ParseError {
   // Reading goes on past an error, since a heading above it may depend on a drawing below it.
   var nested = Map<Text, Grid>(), refused = Set<Text>(), first_error: ParseError? = none
   for at, words in lines {
+    invariant first_error is not none or refused.is_empty()
+    invariant every path, _ in nested {
+      is_path(path) and lines[..at].any(line => heading_of(line)?.text == path)
+    }
+
     heading = heading_of(words) else continue
     nested[heading.text] = read_nested(lines, at, heading, nested, edit budget) catch e {
       refused.add(heading.text)
@@ -41,7 +48,11 @@ pub fn read_layout(text: Str, max_expansion: Size) -> Layout fails ParseError {
     }
   }
 
-  for words in lines {
+  for at, words in lines {
+    invariant first_error is not none or every line in lines[..at] {
+      if heading_of(line) is some(done) { has_area(grid, nested, done.text) }
+    }
+
     heading = heading_of(words) else continue
     if first_error is some(e) and e.line <= heading.line { break }
     (parent, name) = heading.text.cut_last('.')
@@ -81,12 +92,29 @@ fn read_nested(
   require at < lines.size
 
   path = heading.text
-  if lines[at].size > 1 or not path.split('.').all(is_name) { fail error_at(heading, :bad_heading) }
+  if lines[at].size > 1 or not is_path(path) { fail error_at(heading, :bad_heading) }
   if nested.has(path) { fail error_at(heading, :drawn_twice(path)) }
   read_grid(drawing_at(lines, at + 1), heading, edit budget)
 }
 
+fn is_path(text: Str) -> Bool { text.split('.').all(is_name) }
+
 fn has_area(outermost: Grid, nested: Map<Text, Grid>, path: Str) -> Bool {
+  claim if not path.has('.') { result == outermost.areas.has(path) }
+  claim every parent, grid in nested {
+    every name: Text {
+      if path.bytes == parent.bytes + ['.'] + name.bytes and not name.has('.') {
+        result == grid.areas.has(name)
+      }
+    }
+  }
+
+  claim if result and path.has('.') {
+    any parent, grid in nested {
+      any name, _ in grid.areas { path.bytes == parent.bytes + ['.'] + name.bytes }
+    }
+  }
+
   (parent, last) = path.cut_last('.')
   name = last else return outermost.areas.has(path)
   nested.get(parent) is some(grid) and grid.areas.has(name)

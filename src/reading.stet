@@ -1,18 +1,20 @@
 // Reads the lines of one drawing into a Grid.
 import ./geometry { Cell }
-import ./grid { Grid, grid_of }
+import ./grid { Grid, grid_of, has_area_names }
 import ./problems { Mismatch, ParseError, error_at }
 import ./repeats { Budget, Run, find_run, read_run }
 import ./shapes { Flaw, Picture, find_areas }
 import ./sizes { TrackSize, looks_like_size, parse_size }
-import ./words { Word, Words, is_dots, is_name }
+import ./words { Word, Words, is_area_name, is_dots, is_name }
 
 // A line of cells, which stands for `count` rows. `runs` leaves out the row's size.
 type Row { size: TrackSize = :auto, count: Size = 1, runs: List<Run>, cells: List<Str?> }
   where count >= 1 and cells.size >= 1
+  claim has_area_names(@cells) and @size.can_be_written()
 
 // A line that has only sizes.
 type Ruler { start: Word, sizes: List<TrackSize> }
+  claim every size in @sizes { size.can_be_written() }
 
 // The lines of a drawing that have been read so far. They agree on how many columns there are.
 type Draft { rows: List<Row> = [], ruler: Ruler? = none }
@@ -133,6 +135,8 @@ fn read_cells(words: [Word], edit budget: Budget) -> Row fails ParseError {
 
 // A count on the row's size repeats the whole row.
 fn Row.sized(take self, size: TrackSize, edge: Run, edit budget: Budget) -> Row fails ParseError {
+  proved require size.can_be_written()
+
   budget.spend(edge, edge.bytes_each())
   for run in @runs { budget.spend(edge, i128(run.count) * run.bytes_each()) }
   Row { ..self, size, count: edge.count }
@@ -143,6 +147,10 @@ fn read_size(word: Word) -> TrackSize fails ParseError {
 }
 
 fn read_cell(word: Word) -> Str? fails ParseError {
+  // Every name that a grid can have is read as itself, and nothing else is read as a name.
+  claim if is_area_name(word.text) { succeeds and result == word.text }
+  claim if succeeds and result is some(name) { name == word.text and is_area_name(name) }
+
   if is_dots(word.text) { return none }
   if parse_size(word.text) is not none { fail error_at(word, :misplaced_size(word.text)) }
   if not is_name(word.text) { fail error_at(word, :bad_name(word.text)) }
@@ -151,7 +159,7 @@ fn read_cell(word: Word) -> Str? fails ParseError {
 
 fn picture_of(rows: [Row]) -> Picture {
   claim result.rows.size == rows.sum(row => row.count)
-  claim every cells in result.rows { rows.any(row => row.cells.size == cells.size) }
+  claim every cells in result.rows { rows.any(row => row.cells == cells) }
 
   var picture = Picture { rows: [] }
   for row in rows { picture.rows.grow_by(row.count, row.cells) }

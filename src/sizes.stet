@@ -38,9 +38,16 @@ pub fn looks_like_size(word: Str) -> Bool {
 
 // Reads a size such as "auto", "1.5fr" or "200px".
 pub fn parse_size(word: Str) -> TrackSize? {
+  claim if result is some(size) { size.can_be_written() }
+
   if word == "auto" { return :auto }
   if not looks_like_size(word) { return none }
   digits = word.trim_chars(unit_characters)
   unit = try Unit.all.first_where(unit => word == "{digits}{unit.symbol}")
   :amount(try digits.to_float(), unit)
+}
+
+// A size has no way to write a minus sign, an infinity or a NaN.
+pub spec fn TrackSize.can_be_written(self) -> Bool {
+  if self is :amount(number, _) { number.is_finite() and number.bits() < 1 << 63 }
 }

@@ -1,4 +1,6 @@
 // Splits a drawing into words that know where they came from.
+part proofs/words
+
 import unicode
 
 // The line and the column count from 1, and the column counts characters.
@@ -29,6 +31,9 @@ pub fn lines_of_words(text: Str) -> List<Words> {
 pub fn is_dots(text: Str) -> Bool { not text.is_empty() and text.bytes.all(byte => byte == '.') }
 
 pub fn is_name(text: Str) -> Bool {
+  claim if result { is_plain_word(text) }
+
+  proof name_is_plain(text)
   first = text.chars.first() else return false
   (first == '_' or unicode.is_letter(first)) and text.chars.all(continues_name)
 }
@@ -50,3 +55,15 @@ pub fn quoted(text: Str) -> Text {
 
   out + "'"
 }
+
+// A word that can't be taken for anything but a name: it doesn't begin like a number, and has
+// nothing that ends a word, or begins a comment, a count or a part of a path or a placement.
+pub spec fn is_plain_word(text: [u8]) -> Bool {
+  text.size >= 1 and text[0] is not '0'..='9' and every byte in text { not is_punctuation(byte) }
+}
+
+spec fn is_punctuation(c: Int) -> Bool {
+  c is ' ' | '\t' | '\r' | '\n' | '#' | '*' | ':' | '.' | ','
+}
+
+pub spec fn is_area_name(text: Str) -> Bool { is_name(text) and text != "auto" }
