@@ -1,9 +1,16 @@
 // Reads the lines of one drawing into a Grid.
-import ./geometry { Cell }
+part proofs/reading
+
+import ./geometry { Cell, Rect, Span }
 import ./grid { Grid, grid_of, has_area_names }
+import ./meaning {
+  cell_words, draws, fills, gives_areas, gives_row_size, gives_sizes, gives_tracks, height,
+  is_meant_as_size, is_ruler, is_true_of, name_of, row_lines, without_sizes, word_at, writes,
+  written_out,
+}
 import ./problems { Mismatch, ParseError, error_at }
 import ./repeats { Budget, Run, find_run, read_run }
-import ./shapes { Flaw, Picture, find_areas }
+import ./shapes { Flaw, Picture, a_flaw_is_real }
 import ./sizes { TrackSize, looks_like_size, parse_size }
 import ./words { Word, Words, is_area_name, is_dots, is_name }
 
@@ -17,7 +24,16 @@ type Ruler { start: Word, sizes: List<TrackSize> }
   claim every size in @sizes { size.can_be_written() }
 
 // The lines of a drawing that have been read so far. They agree on how many columns there are.
-type Draft { rows: List<Row> = [], ruler: Ruler? = none }
+type Draft {
+  rows: List<Row> = [],
+  ruler: Ruler? = none,
+  lines: ProofOnly<List<Words>> = proof_only([]),
+}
+  claim are_rows_of(repeated(@rows), row_lines(@lines))
+  claim @ruler is none or @lines.any(line => is_ruler(line))
+  claim every line in @lines {
+    if is_ruler(line) { @ruler is some(ruler) and gives_sizes(line, ruler.sizes) }
+  }
   claim every row in @rows { row.cells.size == @rows[0].cells.size }
   claim every row in @rows {
     if @ruler is some(ruler) { ruler.sizes.size == row.cells.size }
@@ -26,13 +42,18 @@ type Draft { rows: List<Row> = [], ruler: Ruler? = none }
 // Fails at the first line that's wrong. A drawing with no rows is reported at `start`.
 pub fn read_grid(lines: [Words], start: Word, edit budget: Budget) -> Grid fails ParseError {
   claim terminates
+  claim if succeeds { draws(lines, result) }
+  claim if fails error { is_true_of(lines, error) }
 
   var draft = Draft {}
   for index, words in lines {
+    invariant identical(draft.lines, lines[..index])
+
     is_on_edge = index == 0 or index == lines.size - 1
     draft.read_line(words, is_on_edge, edit budget) catch e {
       // Shapes haven't been checked yet, and a flaw in the rows above this line comes first.
-      _ = find_areas(picture_of(draft.rows)) catch flaw { fail flaw_error(draft.rows, flaw) }
+      proof errors_stay_true(lines, index)
+      if not draft.rows.is_empty() { _ = draft.grid() }
       fail e
     }
   }
@@ -45,6 +66,9 @@ pub fn read_grid(lines: [Words], start: Word, edit budget: Budget) -> Grid fails
 fn Draft.read_line(edit self, words: Words, is_on_edge: Bool, edit budget: Budget)
     fails ParseError {
   from words
+
+  claim identical(@lines, if succeeds { old @lines + [words] } else { old @lines })
+  claim if fails error { error.problem is not :not_a_rectangle(_) }
 
   if words.all(is_size) {
     if @ruler is not none or not is_on_edge { fail error_at(words[0], :misplaced_column_sizes) }
@@ -61,29 +85,47 @@ fn Draft.read_line(edit self, words: Words, is_on_edge: Bool, edit budget: Budge
     if @ruler is some(ruler) { ruler.check_fits(row) }
     @rows.push(row)
   }
+
+  @lines = proof_only(@lines + [words])
 }
 
 fn Draft.grid(self) -> Grid fails ParseError {
   require @rows.size >= 1
 
+  claim if succeeds { draws(@lines, result) }
+  claim if fails error { is_true_of(@lines, error) }
+
   var row_sizes = List<TrackSize>()
   for at, row in @rows {
-    invariant row_sizes.size == @rows[..at].sum(each => each.count)
+    invariant identical(row_sizes, repeated(@rows[..at]).map(each => each.size))
 
     row_sizes.grow_by(row.count, row.size)
   }
 
   column_sizes = @ruler?.sizes else List.filled(@rows[0].cells.size, TrackSize.auto)
-  grid_of(picture_of(@rows), row_sizes, column_sizes) catch flaw { fail flaw_error(@rows, flaw) }
+  picture = @picture()
+  grid_of(picture, row_sizes, column_sizes) catch flaw {
+    proof flaw_is_in_the_text(@lines, picture, flaw)
+    word = @word_for(flaw.cell) else panic("a flaw's cell is in the picture")
+    fail error_at(word, :not_a_rectangle(flaw))
+  }
 }
 
-fn is_size(word: Word) -> Bool { looks_like_size(word.text.cut('*').0) }
+fn is_size(word: Word) -> Bool {
+  claim result == is_meant_as_size(word)
+
+  looks_like_size(word.text.cut('*').0)
+}
 
 fn read_ruler(words: Words, edit budget: Budget) -> Ruler fails ParseError {
   from words
 
+  claim if succeeds { gives_sizes(words, result.sizes) }
+
   var sizes = List<TrackSize>()
-  for word in words {
+  for at, word in words {
+    invariant gives_sizes(words[..at], sizes)
+
     run = read_run(word)
     budget.expand(run, read_size(run.word), edit sizes)
   }
@@ -104,6 +146,9 @@ fn read_row(words: Words, edit budget: Budget) -> Row fails ParseError {
 
   require not words.all(is_size)
 
+  claim if succeeds { result.reads(words) }
+  claim if fails error { error.problem is not :not_a_rectangle(_) }
+
   last = words.size - 1
   if is_size(words[0]) {
     edge = read_run(words[0])
@@ -123,8 +168,21 @@ fn read_cells(words: [Word], edit budget: Budget) -> Row fails ParseError {
 
   require words.size >= 1
 
+  claim if succeeds {
+    (every word in words { not is_meant_as_size(word) })
+      and result.count == 1
+      and result.size is :auto
+  }
+
+  claim if succeeds {
+    are_runs_of(result.runs, words) and are_cells_of(result.cells, written_out(words))
+  }
+
   var runs = List<Run>(), cells = List<Str?>()
-  for word in words {
+  for at, word in words {
+    invariant every done in words[..at] { not is_meant_as_size(done) }
+    invariant are_runs_of(runs, words[..at]) and are_cells_of(cells, written_out(words[..at]))
+
     run = read_run(word)
     budget.expand(run, read_cell(run.word), edit cells)
     runs.push(run)
@@ -157,22 +215,31 @@ fn read_cell(word: Word) -> Str? fails ParseError {
   word.text
 }
 
-fn picture_of(rows: [Row]) -> Picture {
-  claim result.rows.size == rows.sum(row => row.count)
-  claim every cells in result.rows { rows.any(row => row.cells == cells) }
+fn Draft.picture(self) -> Picture {
+  claim result.rows == repeated(@rows).map(row => row.cells)
+  claim is_picture_of(@lines, result)
 
   var picture = Picture { rows: [] }
-  for row in rows { picture.rows.grow_by(row.count, row.cells) }
+  for at, row in @rows {
+    invariant picture.rows == repeated(@rows[..at]).map(each => each.cells)
+
+    picture.rows.grow_by(row.count, row.cells)
+  }
+
   picture
 }
 
-fn flaw_error(rows: [Row], take flaw: Flaw) -> ParseError {
-  word = word_for(rows, flaw.cell) else panic("a flaw's cell is in the picture")
-  error_at(word, :not_a_rectangle(flaw))
-}
-
 // Returns the word that a cell came from.
-fn word_for(rows: [Row], cell: Cell) -> Word? {
-  row = rows[try find_run(rows.map(each => each.count), cell.row)]
+fn Draft.word_for(self, cell: Cell) -> Word? {
+  claim if word_at(@lines, cell) is some(word) {
+    result is some(found) and found.line == word.line and found.column == word.column
+  }
+
+  proof row_of_a_cell(@rows, cell.row)
+  row = @rows[try find_run(@rows.map(each => each.count), cell.row)]
+  proof if row_lines(@lines).get(cell.row - 1) is some(line) {
+    word_of_a_cell(row.runs, without_sizes(line), cell.column)
+  }
+
   row.runs[try find_run(row.runs.map(run => run.count), cell.column)].word
 }

@@ -1,11 +1,21 @@
 // Repeat counts, as in "head*3", and the limit on what they may add.
+import ./meaning { copies, stem }
 import ./problems { ParseError, error_at }
 import ./words { Word }
 
 // A word without its count, and how many times it stands.
 pub data Run { word: Word, count: Size } where count >= 1
 
+pub spec fn Run.reads(self, word: Word) -> Bool {
+  @word.text == stem(word)
+    and @count == copies(word)
+    and @word.line == word.line
+    and @word.column == word.column
+}
+
 pub fn read_run(word: Word) -> Run fails ParseError {
+  claim if succeeds { result.reads(word) }
+
   (text, suffix) = word.text.cut('*')
   digits = suffix else return Run { word, count: 1 }
   if digits.parse_size_clamped(10) is some(count) and count >= 1 and not text.is_empty() {
@@ -20,8 +30,16 @@ pub fn Run.bytes_each(self) -> Size { @word.text.size + 1 }
 
 // Returns the index of the run that holds an item, given how many each holds. Items count from 1.
 pub fn find_run(counts: [Size], item: Int) -> Size? {
+  claim if 1 <= item <= counts.sum() {
+    result is some(index)
+      and index < counts.size
+      and counts[..index].sum() < item <= counts[..index].sum() + counts[index]
+  }
+
   var left = item
   for index, count in counts {
+    invariant left == item - counts[..index].sum() and (item < 1 or left >= 1)
+
     if left <= count { return index }
     left -= count
   }
@@ -39,10 +57,10 @@ pub fn Budget.new(limit: Size) -> Budget { Budget { limit } }
 pub fn Budget.spend(edit self, run: Run, bytes: i128) fails ParseError {
   require bytes >= 0
 
-  copies = run.count - 1
-  if copies == 0 { return }
-  if bytes > (@limit - @spent) / copies { fail error_at(run.word, :too_many_repeats(@limit)) }
-  @spent += copies * Int(bytes)
+  extra = run.count - 1
+  if extra == 0 { return }
+  if bytes > (@limit - @spent) / extra { fail error_at(run.word, :too_many_repeats(@limit)) }
+  @spent += extra * Int(bytes)
 }
 
 // Pays for a run, and adds its copies to a list.

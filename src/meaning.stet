@@ -1,0 +1,117 @@
+// What the words of a drawing say. Only claims use this, so it's written to be plain and not fast.
+import ./geometry { Cell, Rect }
+import ./grid { Grid }
+import ./problems { ParseError }
+import ./sizes { TrackSize, parse_size }
+import ./words { Word, Words }
+
+// A word without its count.
+pub spec fn stem(word: Word) -> Str { word.text.cut('*').0 }
+
+pub spec fn copies(word: Word) -> Int {
+  claim result >= 0
+
+  digits = word.text.cut('*').1 else return 1
+  min(value_of_digits(digits, 10), Size.largest())
+}
+
+pub spec fn is_meant_as_size(word: Word) -> Bool {
+  stem(word) == "auto" or stem(word).bytes is ['0'..='9', ..] | ['.', '0'..='9', ..]
+}
+
+pub spec fn name_of(word: Word) -> Str? {
+  if stem(word).bytes.all(byte => byte == '.') { none } else { stem(word) }
+}
+
+pub spec fn written_out(words: [Word]) -> [Word] {
+  words.flat_map(word => [word].repeat(copies(word)))
+}
+
+pub spec fn is_ruler(line: [Word]) -> Bool { line.all(is_meant_as_size) }
+
+pub spec fn without_sizes(line: [Word]) -> [Word] {
+  line.filter(word => not is_meant_as_size(word))
+}
+
+// The word for each of a line's cells, from the left.
+pub spec fn cell_words(line: [Word]) -> [Word] { written_out(without_sizes(line)) }
+
+// How many rows a line stands for.
+pub spec fn height(line: [Word]) -> Int {
+  claim result >= 0
+
+  if is_ruler(line) { return 0 }
+  if line.find_where(is_meant_as_size) is some(at) { copies(line[at]) } else { 1 }
+}
+
+// The line for each of a drawing's rows, from the top.
+pub spec fn row_lines(lines: [Words]) -> [Words] {
+  lines.flat_map(line => [line].repeat(height(line)))
+}
+
+pub spec fn word_at(lines: [Words], cell: Cell) -> Word? {
+  line = try row_lines(lines).get(cell.row - 1)
+  cell_words(line).get(cell.column - 1)
+}
+
+pub spec fn writes(lines: [Words], cell: Cell, name: Str) -> Bool {
+  word_at(lines, cell) is some(word) and name_of(word) == name
+}
+
+// The name is written in every cell of the rectangle, and nowhere else.
+pub spec fn fills(lines: [Words], name: Str, rect: Rect) -> Bool {
+  every cell: Cell { writes(lines, cell, name) == rect.has(cell) }
+}
+
+pub spec fn gives_size(word: Word, size: TrackSize) -> Bool {
+  parse_size(stem(word)) is some(given) and identical(given, size)
+}
+
+pub spec fn gives_row_size(line: [Word], size: TrackSize) -> Bool {
+  if line.find_where(is_meant_as_size) is some(at) {
+    gives_size(line[at], size)
+  } else {
+    size is :auto
+  }
+}
+
+pub spec fn gives_sizes(ruler: [Word], sizes: [TrackSize]) -> Bool {
+  written_out(ruler).size == sizes.size
+    and every at, word in written_out(ruler) { gives_size(word, sizes[at]) }
+}
+
+// The grid has just the tracks, the sizes and the areas that the lines give it.
+pub spec fn draws(lines: [Words], grid: Grid) -> Bool {
+  gives_tracks(lines, grid.row_sizes, grid.column_sizes) and gives_areas(lines, grid.areas)
+}
+
+pub spec fn gives_tracks(lines: [Words], rows: [TrackSize], columns: [TrackSize]) -> Bool {
+  row_lines(lines).size == rows.size
+    and (every at, line in row_lines(lines) {
+      gives_row_size(line, rows[at]) and cell_words(line).size == columns.size
+    })
+    and (every line in lines {
+      if is_ruler(line) { gives_sizes(line, columns) }
+    })
+    and (lines.any(line => is_ruler(line)) or every size in columns { size is :auto })
+}
+
+pub spec fn gives_areas(lines: [Words], areas: Map<Text, Rect>) -> Bool {
+  (every name, rect in areas { fills(lines, name, rect) }) and every cell: Cell {
+    if word_at(lines, cell) is some(word) and name_of(word) is some(name) { areas.has(name) }
+  }
+}
+
+// If the error is about a shape, its name really isn't a rectangle, and it points to the word for a
+// cell that breaks it: a hole in the outline that it gives, or a stray outside.
+pub spec fn is_true_of(lines: [Words], error: ParseError) -> Bool {
+  :not_a_rectangle(flaw) = error.problem else return true
+  word = word_at(lines, flaw.cell) else return false
+  corner = Cell { row: flaw.outline.rows.start, column: flaw.outline.columns.start }
+  word.line == error.line
+    and word.column == error.column
+    and writes(lines, corner, flaw.name)
+    and writes(lines, flaw.cell, flaw.name) == (flaw.kind == :stray)
+    and flaw.outline.has(flaw.cell) == (flaw.kind == :hole)
+    and every rect: Rect { not fills(lines, flaw.name, rect) }
+}

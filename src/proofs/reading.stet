@@ -1,0 +1,111 @@
+// Lemmas and loop invariants for reading.stet.
+part of reading
+
+spec fn Row.reads(self, line: [Word]) -> Bool {
+  not is_ruler(line)
+    and @count == height(line)
+    and gives_row_size(line, @size)
+    and are_runs_of(@runs, without_sizes(line))
+    and are_cells_of(@cells, cell_words(line))
+}
+
+spec fn are_runs_of(runs: [Run], words: [Word]) -> Bool {
+  runs.size == words.size and every at, run in runs { run.reads(words[at]) }
+}
+
+spec fn are_cells_of(cells: [Str?], words: [Word]) -> Bool {
+  cells.size == words.size and every at, word in words { cells[at] == name_of(word) }
+}
+
+// Each row, as many times as it stands.
+spec fn repeated(rows: [Row]) -> [Row] {
+  claim every row in result {
+    any given in rows { identical(given, row) }
+  }
+
+  rows.flat_map(row => [row].repeat(row.count))
+}
+
+spec fn are_rows_of(rows: [Row], lines: [Words]) -> Bool {
+  rows.size == lines.size and every at, row in rows { row.reads(lines[at]) }
+}
+
+spec fn is_picture_of(lines: [Words], picture: Picture) -> Bool {
+  picture.rows.size == row_lines(lines).size
+    and every at, line in row_lines(lines) { are_cells_of(picture.rows[at], cell_words(line)) }
+}
+
+proof fn row_of_a_cell(rows: [Row], item: Int) {
+  spec counts = rows.map(row => row.count)
+
+  claim repeated(rows).size == counts.sum()
+  claim every at in 0..rows.size {
+    if counts[..at].sum() < item <= counts[..at].sum() + counts[at] {
+      repeated(rows).get(item - 1) is some(row) and identical(row, rows[at])
+    }
+  }
+
+  if rows.size > 0 { row_of_a_cell(rows[..rows.size - 1], item) }
+}
+
+proof fn word_of_a_cell(runs: [Run], words: [Word], item: Int) {
+  spec counts = runs.map(run => run.count)
+
+  claim if are_runs_of(runs, words) { written_out(words).size == counts.sum() }
+  claim every at in 0..runs.size {
+    if are_runs_of(runs, words) and counts[..at].sum() < item <= counts[..at].sum() + counts[at] {
+      written_out(words).get(item - 1) == words[at]
+    }
+  }
+
+  if runs.size > 0 and words.size > 0 {
+    word_of_a_cell(runs[..runs.size - 1], words[..words.size - 1], item)
+  }
+}
+
+proof fn flaw_is_in_the_text(lines: [Words], picture: Picture, flaw: Flaw) {
+  require is_picture_of(lines, picture), picture.has_flaw(flaw)
+
+  claim every rect: Rect { not fills(lines, flaw.name, rect) }
+
+  prove every cell: Cell {
+    writes(lines, cell, flaw.name) == picture.holds(cell, flaw.name)
+  }
+
+  prove every rect: Rect { not fills(lines, flaw.name, rect) } by {
+    a_flaw_is_real(picture, flaw, rect)
+  }
+}
+
+// More rows can't mend a name that isn't a rectangle.
+proof fn errors_stay_true(lines: [Words], count: Int) {
+  require 0 <= count <= lines.size
+
+  claim every error: ParseError {
+    if is_true_of(lines[..count], error) { is_true_of(lines, error) }
+  }
+
+  above = lines[..count]
+  rows = row_lines(above).size
+  prove identical(row_lines(lines), row_lines(above) + row_lines(lines[count..])) by {
+    flat_map_join(above, lines[count..], line => [line].repeat(height(line)))
+  }
+
+  prove every cell: Cell {
+    word_at(above, cell) == if cell.row <= rows { word_at(lines, cell) } else { none }
+  }
+
+  prove every error: ParseError {
+    if is_true_of(above, error) { is_true_of(lines, error) }
+  } by {
+    if error.problem is :not_a_rectangle(flaw) {
+      prove every rect: Rect { not fills(lines, flaw.name, rect) } by {
+        if fills(lines, flaw.name, rect) {
+          prove rect.has(Cell { row: flaw.outline.rows.start, column: flaw.outline.columns.start })
+          top = Span { start: rect.rows.start, end: min(rect.rows.end, rows + 1) }
+          prove fills(above, flaw.name, Rect { ..rect, rows: top })
+        }
+      }
+    }
+  }
+}
