@@ -7,10 +7,12 @@ must only panic explicitly
 import ./src/geometry
 import ./src/grid
 import ./src/layout
+import ./src/meaning
 import ./src/placement
 import ./src/problems
 import ./src/shapes
 import ./src/sizes
+import ./src/words
 
 pub type Layout = layout.Layout
 pub type Grid = grid.Grid
@@ -38,6 +40,15 @@ pub const default_max_expansion: Size = 10_000_000
 // keeps a slip such as "a*99999999999" from using up memory. The text itself may be of any size.
 pub fn parse(text: Str, max_expansion: Size = default_max_expansion) -> Layout fails ParseError {
   claim terminates
+
+  // Each name fills exactly its area, with repeats written out, and each track has its given size.
+  claim if succeeds { meaning.lays_out(words.lines_of_words(text), result) }
+
+  // If it's refused for its shape, the name really isn't a rectangle, and the error's line and
+  // column are those of the word for a cell that breaks it.
+  claim if fails error {
+    meaning.is_true_of_a_drawing(words.lines_of_words(text), error)
+  }
 
   layout.read_layout(text, max_expansion)
 }

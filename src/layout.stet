@@ -1,6 +1,7 @@
 // A whole drawing, with the drawings inside its areas.
 import ./drawing { draw_grid }
 import ./grid { Grid }
+import ./meaning { draws, is_true_of_a_drawing, lays_out, lines_from, path_of }
 import ./problems { ParseError, error_at }
 import ./reading { read_grid }
 import ./repeats { Budget }
@@ -28,6 +29,9 @@ pub fn Layout.draw(self) -> Text {
 
 // Fails at the first line that's wrong.
 pub fn read_layout(text: Str, max_expansion: Size) -> Layout fails ParseError {
+  claim if succeeds { lays_out(lines_of_words(text), result) }
+  claim if fails error { is_true_of_a_drawing(lines_of_words(text), error) }
+
   lines = lines_of_words(text)
   var budget = Budget.new(max_expansion)
   grid = read_grid(drawing_at(lines, 0), Word { text: "", line: 1, column: 1 }, edit budget)
@@ -36,8 +40,15 @@ pub fn read_layout(text: Str, max_expansion: Size) -> Layout fails ParseError {
   var nested = Map<Text, Grid>(), refused = Set<Text>(), first_error: ParseError? = none
   for at, words in lines {
     invariant first_error is not none or refused.is_empty()
+    invariant if first_error is some(error) { is_true_of_a_drawing(lines, error) }
     invariant every path, _ in nested {
-      is_path(path) and lines[..at].any(line => heading_of(line)?.text == path)
+      is_path(path) and lines[..at].any(line => path_of(line) == path)
+    }
+
+    invariant first_error is not none or every done in 0..at {
+      if path_of(lines[done]) is some(path) {
+        nested.get(path) is some(inner) and draws(lines_from(lines, done + 1), inner)
+      }
     }
 
     heading = heading_of(words) else continue
@@ -76,6 +87,8 @@ fn heading_of(words: Words) -> Word? {
 // Returns the lines from `start` up to the next heading.
 fn drawing_at(lines: [Words], start: Size) -> [Words] {
   require start <= lines.size
+
+  claim identical(result, lines_from(lines, start))
 
   rest = lines[start..]
   rest[..rest.find_where(words => heading_of(words) is not none) else rest.size]

@@ -1,6 +1,7 @@
 // What the words of a drawing say. Only claims use this, so it's written to be plain and not fast.
 import ./geometry { Cell, Rect }
 import ./grid { Grid }
+import ./layout { Layout }
 import ./problems { ParseError }
 import ./sizes { TrackSize, parse_size }
 import ./words { Word, Words }
@@ -82,6 +83,8 @@ pub spec fn gives_sizes(ruler: [Word], sizes: [TrackSize]) -> Bool {
 
 // The grid has just the tracks, the sizes and the areas that the lines give it.
 pub spec fn draws(lines: [Words], grid: Grid) -> Bool {
+  opaque
+
   gives_tracks(lines, grid.row_sizes, grid.column_sizes) and gives_areas(lines, grid.areas)
 }
 
@@ -114,4 +117,31 @@ pub spec fn is_true_of(lines: [Words], error: ParseError) -> Bool {
     and writes(lines, flaw.cell, flaw.name) == (flaw.kind == :stray)
     and flaw.outline.has(flaw.cell) == (flaw.kind == :hole)
     and every rect: Rect { not fills(lines, flaw.name, rect) }
+}
+
+pub spec fn path_of(line: Words) -> Str? { line[0].text.strip_suffix(":") }
+
+// The lines from `start` up to the next heading.
+pub spec fn lines_from(lines: [Words], start: Int) -> [Words] {
+  require 0 <= start <= lines.size
+
+  rest = lines[start..]
+  rest[..rest.find_where(line => path_of(line) is not none) else rest.size]
+}
+
+// Each drawing in the text has its grid, and there are no others.
+pub spec fn lays_out(lines: [Words], layout: Layout) -> Bool {
+  draws(lines_from(lines, 0), layout.grid)
+    and (every at, line in lines {
+      if path_of(line) is some(path) {
+        layout.nested.get(path) is some(grid) and draws(lines_from(lines, at + 1), grid)
+      }
+    })
+    and every path, _ in layout.nested { lines.any(line => path_of(line) == path) }
+}
+
+pub spec fn is_true_of_a_drawing(lines: [Words], error: ParseError) -> Bool {
+  is_true_of(lines_from(lines, 0), error) or any at, line in lines {
+    path_of(line) is not none and is_true_of(lines_from(lines, at + 1), error)
+  }
 }
