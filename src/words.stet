@@ -13,18 +13,46 @@ const blanks = ascii_set(" \t")
 
 // Returns the words of each line that has any. A # begins a comment.
 pub fn lines_of_words(text: Str) -> List<Words> {
+  // No word is lost, made up or moved, and each knows where it is.
+  claim result.map(words => texts_of(words))
+    == text.lines().map(line => words_in(line)).filter(words => words.size > 0)
+  claim every words in result {
+    text.lines().get(words[0].line - 1) is some(line) and are_words_on(line, words[0].line, words)
+  }
+
+  claim every at in 1..result.size { result[at - 1][0].line < result[at][0].line }
+
   var lines = List<Words>()
   for index, line in text.lines() {
-    var words = List<Word>(), column = 1
-    for part in line.cut('#').0.split_in(blanks) {
-      if not part.is_empty() { words.push(Word { text: part, line: index + 1, column }) }
-      column = column.checked_add(part.char_count() + 1) else panic("a line fits in memory")
-    }
-
+    words = words_on(line, index + 1)
     if not words.is_empty() { lines.push(words) }
   }
 
   lines
+}
+
+fn words_on(line: Str, number: Int) -> List<Word> {
+  claim are_words_on(line, number, result)
+
+  code = line.cut('#').0
+  var words = List<Word>(), at = 0, column = 1
+  loop {
+    invariant 0 <= at <= code.size and code.is_boundary(at)
+    invariant column == code.bytes[..at].char_count() + 1 and column <= at + 1
+    invariant texts_of(words) + between_blanks(code.bytes[at..]) == between_blanks(code)
+    invariant are_words_before(line, number, words, column)
+    decreases code.size - at
+
+    end = at + code[at..].find_in_or_end(blanks)
+    text = code[at..end]
+    proof first_word(code.bytes[at..], end - at)
+    proof char_counts_add(code.bytes[..at], text)
+    prove line.bytes[..at] == code.bytes[..at] and appears_at(line, text, at)
+    if not text.is_empty() { words.push(Word { text, line: number, column }) }
+    if end == code.size { return words }
+    column += text.char_count() + 1
+    at = end + 1
+  }
 }
 
 // Several dots together are still one cell, so that they can be as wide as the names around them.
@@ -54,6 +82,31 @@ pub fn quoted(text: Str) -> Text {
   }
 
   out + "'"
+}
+
+// The claims are written in these terms.
+
+spec fn is_blank(byte: u8) -> Bool { byte is ' ' | '\t' }
+
+spec fn between_blanks(text: [u8]) -> [[u8]] {
+  text.split_where(is_blank).filter(part => part.size > 0)
+}
+
+spec fn words_in(line: [u8]) -> [[u8]] { between_blanks(line.cut('#').0) }
+
+spec fn texts_of(words: [Word]) -> [[u8]] { words.map(word => word.text.bytes) }
+
+spec fn are_words_on(line: [u8], number: Int, words: [Word]) -> Bool {
+  texts_of(words) == words_in(line)
+    and (every word in words { word.line == number and is_at_its_column(line, word) })
+    and every at in 1..words.size { words[at - 1].column < words[at].column }
+}
+
+// Someone who counts along the line's characters finds the word at its column.
+spec fn is_at_its_column(line: [u8], word: Word) -> Bool {
+  any at in 0..line.size {
+    appears_at(line, word.text, at) and line[..at].char_count() == word.column - 1
+  }
 }
 
 // A word that can't be taken for anything but a name: it doesn't begin like a number, and has
