@@ -40,6 +40,7 @@ pub const default_max_expansion: Size = 10_000_000
 // keeps a slip such as "a*99999999999" from using up memory. The text itself may be of any size.
 pub fn parse(text: Str, max_expansion: Size = default_max_expansion) -> Layout fails ParseError {
   claim terminates
+  claim never panics
 
   // Each name fills exactly its area, with repeats written out, and each track has its given size.
   claim if succeeds { meaning.lays_out(words.lines_of_words(text), result) }

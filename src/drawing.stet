@@ -29,7 +29,9 @@ fn has_sizes(sizes: [TrackSize]) -> Bool { sizes.any(size => size is not :auto) 
 
 fn aligned(table: [List<Text>], indent: Str) -> Text {
   var widths = List<Int>()
-  for words in table {
+  for index, words in table {
+    invariant every done in table[..index] { done.size <= widths.size }
+
     widths.grow_to(words.size, 0)
     for at, word in words {
       width = unicode.display_width(word)

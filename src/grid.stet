@@ -168,6 +168,7 @@ spec fn is_listed(lines: [List<Text>], line: Int, area: Str, ending: Str) -> Boo
 // README.md lists the forms.
 pub fn Grid.place(self, placement: Str) -> Rect fails PlacementError {
   claim terminates
+  claim never panics
   claim if succeeds { is_within(result, @row_sizes.size, @column_sizes.size) }
 
   // Once its words are read, it's accepted just if it fits, and lands where it asks on both axes.

@@ -21,6 +21,7 @@ pub fn Layout.inside(self, path: Str) -> read Grid? { @nested.get(path) }
 // Draws the layout as text that parses to an equal layout. Repeats are written out in full.
 pub fn Layout.draw(self) -> Text {
   claim terminates
+  claim never panics
 
   var text = @grid.draw()
   for path, grid in @nested { text.add("\n{path}:\n{draw_grid(grid, "  ")}") }
