@@ -51,5 +51,8 @@ pub fn parse(text: Str, max_expansion: Size = default_max_expansion) -> Layout f
     meaning.is_true_of_a_drawing(words.lines_of_words(text), error)
   }
 
+  // A good text is accepted, unless its repeats go over max_expansion.
+  claim if fails error { meaning.is_fair(words.lines_of_words(text), error) }
+
   layout.read_layout(text, max_expansion)
 }

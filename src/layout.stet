@@ -1,7 +1,13 @@
 // A whole drawing, with the drawings inside its areas.
+part proofs/layout
+
 import ./drawing { draw_grid }
+import ./geometry { Cell }
 import ./grid { Grid }
-import ./meaning { draws, is_true_of_a_drawing, lays_out, lines_from, path_of }
+import ./meaning {
+  draws, fills, is_fair, is_over_limit, is_true_of, is_true_of_a_drawing, is_well_formed, lays_out,
+  lines_from, path_of, spells, writes,
+}
 import ./problems { ParseError, error_at }
 import ./reading { read_grid }
 import ./repeats { Budget }
@@ -32,25 +38,22 @@ pub fn Layout.draw(self) -> Text {
 pub fn read_layout(text: Str, max_expansion: Size) -> Layout fails ParseError {
   claim if succeeds { lays_out(lines_of_words(text), result) }
   claim if fails error { is_true_of_a_drawing(lines_of_words(text), error) }
+  claim if fails error { is_fair(lines_of_words(text), error) }
 
   lines = lines_of_words(text)
   var budget = Budget.new(max_expansion)
+  proof refusals_are_fair(lines, 0)
   grid = read_grid(drawing_at(lines, 0), Word { text: "", line: 1, column: 1 }, edit budget)
 
   // Reading goes on past an error, since a heading above it may depend on a drawing below it.
   var nested = Map<Text, Grid>(), refused = Set<Text>(), first_error: ParseError? = none
   for at, words in lines {
     invariant first_error is not none or refused.is_empty()
-    invariant if first_error is some(error) { is_true_of_a_drawing(lines, error) }
-    invariant every path, _ in nested {
-      is_path(path) and lines[..at].any(line => path_of(line) == path)
+    invariant if first_error is some(error) {
+      is_true_of_a_drawing(lines, error) and is_fair(lines, error)
     }
 
-    invariant first_error is not none or every done in 0..at {
-      if path_of(lines[done]) is some(path) {
-        nested.get(path) is some(inner) and draws(lines_from(lines, done + 1), inner)
-      }
-    }
+    invariant has_drawings_before(lines, at, nested, refused)
 
     heading = heading_of(words) else continue
     nested[heading.text] = read_nested(lines, at, heading, nested, edit budget) catch e {
@@ -70,6 +73,7 @@ pub fn read_layout(text: Str, max_expansion: Size) -> Layout fails ParseError {
     (parent, name) = heading.text.cut_last('.')
     if name is not none and refused.has(parent) { continue }
     if not has_area(grid, nested, heading.text) {
+      proof orphan_is_real(lines, at, heading.text, grid, nested, refused)
       fail error_at(heading, :no_such_area(heading.text))
     }
   }
@@ -104,7 +108,20 @@ fn read_nested(
   edit budget: Budget,
 ) -> Grid fails ParseError {
   require at < lines.size
+  proved require path_of(lines[at]) == heading.text
+  proved require if nested.has(heading.text) {
+    lines[..at].any(line => path_of(line) == heading.text)
+  }
 
+  claim if succeeds {
+    draws(lines_from(lines, at + 1), result)
+      and is_path(heading.text)
+      and not nested.has(heading.text)
+  }
+
+  claim if fails error { is_true_of_a_drawing(lines, error) and is_fair(lines, error) }
+
+  proof refusals_are_fair(lines, at + 1)
   path = heading.text
   if lines[at].size > 1 or not is_path(path) { fail error_at(heading, :bad_heading) }
   if nested.has(path) { fail error_at(heading, :drawn_twice(path)) }

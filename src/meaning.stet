@@ -4,7 +4,7 @@ import ./grid { Grid }
 import ./layout { Layout }
 import ./problems { ParseError }
 import ./sizes { TrackSize, parse_size }
-import ./words { Word, Words }
+import ./words { Word, Words, is_area_name }
 
 // A word without its count.
 pub spec fn stem(word: Word) -> Str { word.text.cut('*').0 }
@@ -105,6 +105,49 @@ pub spec fn gives_areas(lines: [Words], areas: Map<Text, Rect>) -> Bool {
   }
 }
 
+pub spec fn is_good_word(word: Word) -> Bool {
+  stem(word).size >= 1
+    and copies(word) >= 1
+    and (if word.text.cut('*').1 is some(digits) {
+      every byte in digits { byte is '0'..='9' }
+    })
+    and if is_meant_as_size(word) {
+      parse_size(stem(word)) is not none
+    } else {
+      name_of(word) is none or is_area_name(stem(word))
+    }
+}
+
+// A row has at most one size, at either end.
+pub spec fn is_good_line(line: Words) -> Bool {
+  (every word in line { is_good_word(word) })
+    and (is_ruler(line) or has_no_size(line[1..]) or has_no_size(line[..line.size - 1]))
+}
+
+pub spec fn has_no_size(words: [Word]) -> Bool {
+  every word in words { not is_meant_as_size(word) }
+}
+
+pub spec fn width(line: [Word]) -> Int {
+  if is_ruler(line) { written_out(line).size } else { cell_words(line).size }
+}
+
+// All that a drawing needs, except that its names be rectangles.
+pub spec fn is_well_formed(lines: [Words]) -> Bool {
+  opaque
+
+  lines.any(line => not is_ruler(line)) and every at, line in lines {
+    is_good_line(line)
+      and width(line) == width(lines[0])
+      and if is_ruler(line) { at == 0 or (at == lines.size - 1 and not is_ruler(lines[0])) }
+  }
+}
+
+// The words' counts went over max_expansion.
+pub spec fn is_over_limit(words: [Word], error: ParseError) -> Bool {
+  error.problem is :too_many_repeats(_) and any word in words { copies(word) > 1 }
+}
+
 // If the error is about a shape, its name really isn't a rectangle, and it points to the word for a
 // cell that breaks it: a hole in the outline that it gives, or a stray outside.
 pub spec fn is_true_of(lines: [Words], error: ParseError) -> Bool {
@@ -144,4 +187,21 @@ pub spec fn is_true_of_a_drawing(lines: [Words], error: ParseError) -> Bool {
   is_true_of(lines_from(lines, 0), error) or any at, line in lines {
     path_of(line) is not none and is_true_of(lines_from(lines, at + 1), error)
   }
+}
+
+// The text is a good way to write the layout.
+pub spec fn spells(lines: [Words], layout: Layout) -> Bool {
+  lays_out(lines, layout) and is_well_formed(lines_from(lines, 0)) and every at, line in lines {
+    if path_of(line) is some(path) {
+      line.size == 1
+        and is_well_formed(lines_from(lines, at + 1))
+        and every earlier in lines[..at] { path_of(earlier) != path }
+    }
+  }
+}
+
+// A text that spells a layout is only ever refused for going over max_expansion.
+pub spec fn is_fair(lines: [Words], error: ParseError) -> Bool {
+  (any line in lines { is_over_limit(line, error) })
+    or every layout: Layout { not spells(lines, layout) }
 }

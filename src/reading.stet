@@ -5,8 +5,8 @@ import ./geometry { Cell, Rect, Span }
 import ./grid { Grid, grid_of, has_area_names }
 import ./meaning {
   cell_words, draws, fills, gives_areas, gives_row_size, gives_sizes, gives_tracks, height,
-  is_meant_as_size, is_ruler, is_true_of, name_of, row_lines, without_sizes, word_at, writes,
-  written_out,
+  has_no_size, is_good_line, is_good_word, is_meant_as_size, is_over_limit, is_well_formed, width,
+  is_ruler, is_true_of, name_of, row_lines, without_sizes, word_at, writes, written_out,
 }
 import ./problems { Mismatch, ParseError, error_at }
 import ./repeats { Budget, Run, find_run, read_run }
@@ -30,6 +30,10 @@ type Draft {
   lines: ProofOnly<List<Words>> = proof_only([]),
 }
   claim are_rows_of(repeated(@rows), row_lines(@lines))
+  claim every line in @lines {
+    if not is_ruler(line) { @rows.size >= 1 and width(line) == @rows[0].cells.size }
+  }
+  claim @rows.is_empty() or @lines.any(line => not is_ruler(line))
   claim @ruler is none or @lines.any(line => is_ruler(line))
   claim every line in @lines {
     if is_ruler(line) { @ruler is some(ruler) and gives_sizes(line, ruler.sizes) }
@@ -44,6 +48,9 @@ pub fn read_grid(lines: [Words], start: Word, edit budget: Budget) -> Grid fails
   claim terminates
   claim if succeeds { draws(lines, result) }
   claim if fails error { is_true_of(lines, error) }
+  claim if is_well_formed(lines) and fails error {
+    error.problem is :not_a_rectangle(_) or any line in lines { is_over_limit(line, error) }
+  }
 
   var draft = Draft {}
   for index, words in lines {
@@ -69,6 +76,7 @@ fn Draft.read_line(edit self, words: Words, is_on_edge: Bool, edit budget: Budge
 
   claim identical(@lines, if succeeds { old @lines + [words] } else { old @lines })
   claim if fails error { error.problem is not :not_a_rectangle(_) }
+  claim if fails error and may_follow(old @lines, words, is_on_edge) { is_over_limit(words, error) }
 
   if words.all(is_size) {
     if @ruler is not none or not is_on_edge { fail error_at(words[0], :misplaced_column_sizes) }
@@ -93,7 +101,9 @@ fn Draft.grid(self) -> Grid fails ParseError {
   require @rows.size >= 1
 
   claim if succeeds { draws(@lines, result) }
-  claim if fails error { is_true_of(@lines, error) }
+  claim if fails error {
+    error.problem is :not_a_rectangle(_) and is_true_of(@lines, error)
+  }
 
   var row_sizes = List<TrackSize>()
   for at, row in @rows {
@@ -121,6 +131,7 @@ fn read_ruler(words: Words, edit budget: Budget) -> Ruler fails ParseError {
   from words
 
   claim if succeeds { gives_sizes(words, result.sizes) }
+  claim if is_ruler(words) and is_good_line(words) and fails error { is_over_limit(words, error) }
 
   var sizes = List<TrackSize>()
   for at, word in words {
@@ -147,8 +158,10 @@ fn read_row(words: Words, edit budget: Budget) -> Row fails ParseError {
   require not words.all(is_size)
 
   claim if succeeds { result.reads(words) }
+  claim if is_good_line(words) and fails error { is_over_limit(words, error) }
   claim if fails error { error.problem is not :not_a_rectangle(_) }
 
+  proof size_comes_off(words)
   last = words.size - 1
   if is_size(words[0]) {
     edge = read_run(words[0])
@@ -169,18 +182,20 @@ fn read_cells(words: [Word], edit budget: Budget) -> Row fails ParseError {
   require words.size >= 1
 
   claim if succeeds {
-    (every word in words { not is_meant_as_size(word) })
-      and result.count == 1
-      and result.size is :auto
+    has_no_size(words) and result.count == 1 and result.size is :auto
   }
 
   claim if succeeds {
     are_runs_of(result.runs, words) and are_cells_of(result.cells, written_out(words))
   }
 
+  claim if has_no_size(words) and (every word in words { is_good_word(word) }) and fails error {
+    is_over_limit(words, error)
+  }
+
   var runs = List<Run>(), cells = List<Str?>()
   for at, word in words {
-    invariant every done in words[..at] { not is_meant_as_size(done) }
+    invariant has_no_size(words[..at])
     invariant are_runs_of(runs, words[..at]) and are_cells_of(cells, written_out(words[..at]))
 
     run = read_run(word)

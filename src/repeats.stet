@@ -1,5 +1,5 @@
 // Repeat counts, as in "head*3", and the limit on what they may add.
-import ./meaning { copies, stem }
+import ./meaning { copies, is_good_word, stem }
 import ./problems { ParseError, error_at }
 import ./words { Word }
 
@@ -15,6 +15,7 @@ pub spec fn Run.reads(self, word: Word) -> Bool {
 
 pub fn read_run(word: Word) -> Run fails ParseError {
   claim if succeeds { result.reads(word) }
+  claim if is_good_word(word) { succeeds }
 
   (text, suffix) = word.text.cut('*')
   digits = suffix else return Run { word, count: 1 }

@@ -109,3 +109,19 @@ proof fn errors_stay_true(lines: [Words], count: Int) {
     }
   }
 }
+
+spec fn may_follow(above: [Words], line: Words, is_on_edge: Bool) -> Bool {
+  is_good_line(line) and (if is_ruler(line) { is_on_edge }) and every other in above {
+    width(other) == width(line) and not (is_ruler(other) and is_ruler(line))
+  }
+}
+
+proof fn size_comes_off(line: Words) {
+  spec last = line.size - 1
+
+  claim if has_no_size(line) { without_sizes(line) == line }
+  claim if is_meant_as_size(line[0]) and has_no_size(line[1..]) { without_sizes(line) == line[1..] }
+  claim if is_meant_as_size(line[last]) and has_no_size(line[..last]) {
+    without_sizes(line) == line[..last] and line.find_where(is_meant_as_size) == last
+  }
+}

@@ -1,0 +1,107 @@
+// Lemmas and loop invariants for layout.stet.
+part of layout
+
+// Each heading above line `next` has its grid, unless it was refused, and there are no other grids.
+spec fn has_drawings_before(
+  lines: [Words],
+  next: Int,
+  nested: Map<Text, Grid>,
+  refused: Set<Text>,
+) -> Bool {
+  0 <= next <= lines.size
+    and (every path, _ in nested {
+      is_path(path) and lines[..next].any(line => path_of(line) == path)
+    })
+    and every at in 0..next {
+      if path_of(lines[at]) is some(path) and not refused.has(path) {
+        nested.get(path) is some(grid) and draws(lines_from(lines, at + 1), grid)
+      }
+    }
+}
+
+// What `read_grid` claims of its errors is enough, for any drawing of a text.
+proof fn refusals_are_fair(lines: [Words], start: Int) {
+  require start == 0 or (1 <= start <= lines.size and path_of(lines[start - 1]) is not none)
+
+  spec drawing = lines_from(lines, start)
+
+  claim every error: ParseError {
+    if is_true_of(drawing, error)
+        and (not is_well_formed(drawing)
+          or error.problem is :not_a_rectangle(_)
+          or any line in drawing { is_over_limit(line, error) }) {
+      is_fair(lines, error)
+    }
+  }
+
+  prove every layout: Layout {
+    if spells(lines, layout) {
+      is_well_formed(drawing) and any grid: Grid { draws(drawing, grid) }
+    }
+  }
+
+  prove every grid: Grid {
+    every error: ParseError {
+      if draws(drawing, grid) and is_true_of(drawing, error) {
+        error.problem is not :not_a_rectangle(_)
+      }
+    }
+  }
+}
+
+proof fn orphan_is_real(
+  lines: [Words],
+  at: Int,
+  path: Str,
+  grid: Grid,
+  nested: Map<Text, Grid>,
+  refused: Set<Text>,
+) {
+  require 0 <= at < lines.size, path_of(lines[at]) == path
+  require draws(lines_from(lines, 0), grid), has_drawings_before(lines, lines.size, nested, refused)
+  require not has_area(grid, nested, path)
+  require path.cut_last('.').1 is none or not refused.has(path.cut_last('.').0)
+
+  claim every layout: Layout { not lays_out(lines, layout) }
+
+  prove every layout: Layout {
+    if lays_out(lines, layout) { false }
+  } by {
+    prove has_area(layout.grid, layout.nested, path)
+    same_areas(lines_from(lines, 0), grid, layout.grid)
+    parent = path.cut_last('.').0
+    if layout.nested.get(parent) is some(given)
+        and nested.get(parent) is some(found)
+        and not refused.has(parent)
+        and lines.find_where(line => path_of(line) == parent) is some(heading) {
+      same_areas(lines_from(lines, heading + 1), found, given)
+    }
+  }
+}
+
+proof fn same_areas(lines: [Words], a: Grid, b: Grid) {
+  require draws(lines, a), draws(lines, b)
+
+  claim a.areas == b.areas
+
+  prove every name, _ in a.areas { b.areas.get(name) == a.areas.get(name) } by {
+    same_area(lines, a, b, name)
+  }
+
+  prove every name, _ in b.areas { a.areas.get(name) == b.areas.get(name) } by {
+    same_area(lines, b, a, name)
+  }
+}
+
+proof fn same_area(lines: [Words], a: Grid, b: Grid, name: Str) {
+  require draws(lines, a), draws(lines, b), a.areas.has(name)
+
+  claim b.areas.get(name) == a.areas.get(name)
+
+  rect = a.areas[name]
+  prove writes(lines, Cell { row: rect.rows.start, column: rect.columns.start }, name)
+  prove writes(lines, Cell { row: rect.rows.last(), column: rect.columns.last() }, name)
+  other = b.areas[name]
+  prove writes(lines, Cell { row: other.rows.start, column: other.columns.start }, name)
+  prove writes(lines, Cell { row: other.rows.last(), column: other.columns.last() }, name)
+}
