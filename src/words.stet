@@ -86,15 +86,15 @@ pub fn quoted(text: Str) -> Text {
 
 // The claims are written in these terms.
 
-spec fn is_blank(byte: u8) -> Bool { byte is ' ' | '\t' }
+pub spec fn is_blank(byte: u8) -> Bool { byte is ' ' | '\t' }
 
-spec fn between_blanks(text: [u8]) -> [[u8]] {
+pub spec fn between_blanks(text: [u8]) -> [[u8]] {
   text.split_where(is_blank).filter(part => part.size > 0)
 }
 
-spec fn words_in(line: [u8]) -> [[u8]] { between_blanks(line.cut('#').0) }
+pub spec fn words_in(line: [u8]) -> [[u8]] { between_blanks(line.cut('#').0) }
 
-spec fn texts_of(words: [Word]) -> [[u8]] { words.map(word => word.text.bytes) }
+pub spec fn texts_of(words: [Word]) -> [[u8]] { words.map(word => word.text.bytes) }
 
 spec fn are_words_on(line: [u8], number: Int, words: [Word]) -> Bool {
   texts_of(words) == words_in(line)

@@ -1,0 +1,118 @@
+// Lemmas about how text that's put together from words, spaces and line breaks splits up again.
+import ../words { between_blanks, is_blank, words_in }
+
+// The words on each line that has any.
+pub spec fn word_table(text: [u8]) -> [[[u8]]] {
+  text.line_list().map(line => words_in(line)).filter(words => words.size > 0)
+}
+
+pub spec fn is_whole_lines(text: [u8]) -> Bool { text.size == 0 or text[text.size - 1] == '\n' }
+
+// It has no line break and no comment.
+pub spec fn is_on_one_line(text: [u8]) -> Bool {
+  every byte in text { byte is not '\r' | '\n' | '#' }
+}
+
+pub spec fn is_unbroken(word: [u8]) -> Bool {
+  is_on_one_line(word) and every byte in word { not is_blank(byte) }
+}
+
+pub spec fn is_spaces(text: [u8]) -> Bool {
+  every byte in text { byte == ' ' }
+}
+
+pub proof fn word_is_added(line: [u8], word: [u8], spaces: [u8]) {
+  claim if (line.size == 0 or line[line.size - 1] == ' ')
+      and is_unbroken(word)
+      and is_spaces(spaces) {
+    between_blanks(line + word + spaces)
+      == between_blanks(line) + if word.size > 0 { [word] } else { [] }
+  }
+
+  if (line.size == 0 or line[line.size - 1] == ' ') and is_unbroken(word) and is_spaces(spaces) {
+    one_word(word)
+    if spaces.size > 0 { spaces_part_words(line + word, spaces, []) }
+    if line.size > 0 {
+      start = line[..line.size - 1]
+      prove line == start + [' ']
+      spaces_part_words(start, [' '], word)
+      spaces_part_words(start, [' '], [])
+    }
+  }
+}
+
+pub proof fn line_is_added(text: [u8], line: [u8]) {
+  require is_whole_lines(text)
+
+  claim if is_on_one_line(line) {
+    word_table(text + line + ['\n'])
+      == word_table(text) + if between_blanks(line).size > 0 { [between_blanks(line)] } else { [] }
+  }
+
+  lines_join(text, line + ['\n'])
+  if is_on_one_line(line) { one_line(line) }
+}
+
+pub proof fn lines_join(a: [u8], b: [u8]) {
+  require is_whole_lines(a)
+
+  claim word_table(a + b) == word_table(a) + word_table(b)
+
+  line_lists_join(a, b)
+}
+
+proof fn line_lists_join(a: [u8], b: [u8]) {
+  require is_whole_lines(a)
+  decreases a.size
+
+  claim (a + b).line_list() == a.line_list() + b.line_list()
+
+  if a.size > 0 {
+    end = a.find_or_end('\n')
+    prove end < a.size and (a + b).find_or_end('\n') == end
+    prove (a + b)[end + 1..] == a[end + 1..] + b
+    line_lists_join(a[end + 1..], b)
+  }
+}
+
+proof fn one_line(line: [u8]) {
+  require is_on_one_line(line)
+
+  claim word_table(line + ['\n'])
+    == if between_blanks(line).size > 0 { [between_blanks(line)] } else { [] }
+
+  prove (line + ['\n']).find_or_end('\n') == line.size
+  prove (line + ['\n']).line_list() == [line]
+}
+
+proof fn one_word(word: [u8]) {
+  require is_unbroken(word)
+
+  claim between_blanks(word) == if word.size > 0 { [word] } else { [] }
+}
+
+proof fn spaces_part_words(a: [u8], spaces: [u8], b: [u8]) {
+  require is_spaces(spaces), spaces.size >= 1 or a.size == 0
+  decreases spaces.size
+
+  claim between_blanks(a + spaces + b) == between_blanks(a) + between_blanks(b)
+
+  if spaces.size > 0 {
+    prove a + spaces + b == a + [' '] + (spaces[1..] + b)
+    splits_at_space(a, spaces[1..] + b)
+    spaces_part_words([], spaces[1..], b)
+  }
+}
+
+proof fn splits_at_space(a: [u8], b: [u8]) {
+  decreases a.size
+
+  claim (a + [' '] + b).split_where(is_blank) == a.split_where(is_blank) + b.split_where(is_blank)
+
+  end = a.find_where(is_blank) else a.size
+  prove (a + [' '] + b).find_where(is_blank) == end
+  if end < a.size {
+    prove (a + [' '] + b)[end + 1..] == a[end + 1..] + [' '] + b
+    splits_at_space(a[end + 1..], b)
+  }
+}
