@@ -1,30 +1,95 @@
 // Draws a grid as text, with its columns lined up.
+part proofs/drawing
+
 import unicode
+import ./geometry { Cell }
 import ./grid { Grid }
 import ./sizes { TrackSize }
 import ./proofs/spacing { is_on_one_line, is_spaces, is_unbroken, is_whole_lines, word_table }
-import ./words { between_blanks }
+import ./words { between_blanks, is_one_word }
 
 // A longer word sticks out of its column. Otherwise one long name would pad every row of its grid.
 const widest_column = 40
 
-// Column sizes go on top and row sizes on the left. An edge whose sizes are all auto is left bare.
 pub fn draw_grid(grid: Grid, indent: Str) -> Text {
+  claim is_whole_lines(result)
+  claim if is_spaces(indent) and sizes_read_back(grid) { is_table_of(grid, word_table(result)) }
+
+  aligned(table_of(grid), indent)
+}
+
+// Column sizes go on top and row sizes on the left. An edge whose sizes are all auto is left bare.
+fn table_of(grid: Grid) -> List<List<Text>> {
+  claim if sizes_read_back(grid) {
+    (every words in result { is_a_line(words) })
+      and is_table_of(grid, result.map(words => kept(words)))
+  }
+
   has_row_sizes = has_sizes(grid.row_sizes)
   var table = List<List<Text>>()
   if has_sizes(grid.column_sizes) {
     corner: List<Text> = if has_row_sizes { [""] } else { [] }
-    table.push(corner + grid.column_sizes.map(size => "{size}"))
+    words = size_words(grid.column_sizes)
+    proof all_are_kept(words)
+    prove kept(corner + words) == kept(words)
+    table.push(corner + words)
   }
 
-  for index, row in grid.picture().rows {
-    var words = List<Text>()
-    if has_row_sizes { words.push("{grid.row_sizes[index]}") }
-    for name in row { words.push(name else ".") }
-    table.push(words)
+  spec top = table.size
+  picture = grid.picture()
+  for index, row in picture.rows {
+    invariant table.size == top + index
+    invariant if sizes_read_back(grid) {
+      (every words in table { is_a_line(words) })
+        and (top == 0 or are_sizes(grid.column_sizes, kept(table[0])))
+        and every at in 0..index { is_row_of(grid, at, kept(table[top + at])) }
+    }
+
+    prove every at, name in row {
+      name == grid.name_at(Cell { row: index + 1, column: at + 1 })
+    } by {
+      prove picture.name_at(index + 1, at + 1) == name
+    }
+
+    table.push(row_words(grid, index, row, has_row_sizes))
   }
 
-  aligned(table, indent)
+  table
+}
+
+fn size_words(sizes: [TrackSize]) -> List<Text> {
+  claim if every size in sizes { size.reads_back() } {
+    result.size == sizes.size and every at, word in result { sizes[at].is_read_from(word) }
+  }
+
+  sizes.map(size => size.word())
+}
+
+fn row_words(grid: Grid, index: Size, row: [Str?], has_size: Bool) -> List<Text> {
+  require index < grid.row_sizes.size
+  proved require has_size == has_sizes(grid.row_sizes) and row.size == grid.column_sizes.size
+  proved require every at, name in row {
+    name == grid.name_at(Cell { row: index + 1, column: at + 1 })
+  }
+
+  claim if sizes_read_back(grid) { is_a_line(result) and is_row_of(grid, index, kept(result)) }
+
+  var words = List<Text>()
+  if has_size { words.push(grid.row_sizes[index].word()) }
+  spec left = words.size
+  for at, name in row {
+    invariant words.size == left + at
+    invariant every done in 0..at { words[left + done] == (row[done] else ".") }
+    invariant if sizes_read_back(grid) {
+      (every word in words { is_one_word(word) })
+        and (left == 0 or grid.row_sizes[index].is_read_from(words[0]))
+    }
+
+    words.push(name else ".")
+  }
+
+  proof all_are_kept(words)
+  words
 }
 
 fn has_sizes(sizes: [TrackSize]) -> Bool { sizes.any(size => size is not :auto) }
@@ -91,12 +156,4 @@ fn add_line(edit text: Text, indent: Str, words: [Text], widths: [Int]) {
 
   proof spacing.line_is_added(old text, line)
   text.add("\n")
-}
-
-spec fn kept(words: [Text]) -> [[u8]] {
-  words.map(word => word.bytes).filter(word => word.size > 0)
-}
-
-spec fn is_a_line(words: [Text]) -> Bool {
-  kept(words).size > 0 and every word in words { is_unbroken(word) }
 }

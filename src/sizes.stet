@@ -1,5 +1,7 @@
 // The sizes of rows and columns. They're read and written here, and never measured.
 
+import ./words { is_one_word }
+
 // `plain` is a number with no unit, such as a count of a terminal's characters.
 pub table Unit | symbol: Str {
   plain        | ""
@@ -29,6 +31,14 @@ TrackSize is Shown {
   }
 }
 
+// Returns the word that a drawing has for this size.
+pub fn TrackSize.word(self) -> Text {
+  // The prover knows nothing about the digits that a float prints as.
+  tested claim if @can_be_written() { @is_read_from(result) }
+
+  "{self}"
+}
+
 const unit_characters = ascii_set_where(c => c is 'a'..='z' | '%')
 
 // Whether a word is meant as a size, even if it's a bad one. No name is.
@@ -50,4 +60,13 @@ pub fn parse_size(word: Str) -> TrackSize? {
 // A size has no way to write a minus sign, an infinity or a NaN.
 pub spec fn TrackSize.can_be_written(self) -> Bool {
   if self is :amount(number, _) { number.is_finite() and number.bits() < 1 << 63 }
+}
+
+pub spec fn TrackSize.is_read_from(self, word: Str) -> Bool {
+  is_one_word(word) and parse_size(word) is some(size) and identical(size, self)
+}
+
+// The proof that a layout reads back assumes this of its sizes. It's tested on `word`.
+pub spec fn TrackSize.reads_back(self) -> Bool {
+  if @word() returns word { @is_read_from(word) }
 }

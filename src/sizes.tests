@@ -17,5 +17,5 @@ test "what isn't a size is refused" {
 test "a size reads back exactly as it's written" (number: F64, unit: Unit) {
   if not number.is_finite() { return }  // No drawing can give one.
   size = TrackSize.amount(number.abs(), unit)
-  expect parse_size("{size}") == size
+  expect parse_size(size.word()) == size and size.word() == "{size}"
 }

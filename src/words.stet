@@ -109,10 +109,17 @@ spec fn is_at_its_column(line: [u8], word: Word) -> Bool {
   }
 }
 
-// A word that can't be taken for anything but a name: it doesn't begin like a number, and has
-// nothing that ends a word, or begins a comment, a count or a part of a path or a placement.
+// It has nothing that would end it, begin a comment or a count, make it a heading, or be dropped
+// from the start of a text.
+pub spec fn is_one_word(text: [u8]) -> Bool {
+  text.size >= 1
+    and not text.starts_with("\u{feff}")
+    and every byte in text { byte == '.' or not is_punctuation(byte) }
+}
+
+// A word that can't be taken for a number, for dots or for a path of several parts.
 pub spec fn is_plain_word(text: [u8]) -> Bool {
-  text.size >= 1 and text[0] is not '0'..='9' and every byte in text { not is_punctuation(byte) }
+  is_one_word(text) and text[0] is not '0'..='9' and not text.has('.')
 }
 
 spec fn is_punctuation(c: Int) -> Bool {
