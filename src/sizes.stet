@@ -48,12 +48,15 @@ pub fn looks_like_size(word: Str) -> Bool {
 
 // Reads a size such as "auto", "1.5fr" or "200px".
 pub fn parse_size(word: Str) -> TrackSize? {
+  claim terminates
+  claim never panics
   claim if result is some(size) { size.can_be_written() }
 
   if word == "auto" { return :auto }
   if not looks_like_size(word) { return none }
   digits = word.trim_chars(unit_characters)
-  unit = try Unit.all.first_where(unit => word == "{digits}{unit.symbol}")
+  symbol = try word.strip_prefix(digits)
+  unit = try Unit.all.first_where(unit => unit.symbol == symbol)
   :amount(try digits.to_float(), unit)
 }
 

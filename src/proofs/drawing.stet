@@ -43,9 +43,11 @@ pub spec fn is_row_of(grid: Grid, index: Int, words: [[u8]]) -> Bool {
     }
 }
 
+pub spec fn ruler_height(grid: Grid) -> Int { Int(has_sizes(grid.column_sizes)) }
+
 // The words are a ruler, if the columns have sizes, and then a line for each row.
 pub spec fn is_table_of(grid: Grid, table: [[[u8]]]) -> Bool {
-  top = Int(has_sizes(grid.column_sizes))
+  top = ruler_height(grid)
   table.size == top + grid.row_sizes.size
     and (top == 0 or are_sizes(grid.column_sizes, table[0]))
     and every at in 0..grid.row_sizes.size { is_row_of(grid, at, table[top + at]) }
