@@ -4,6 +4,7 @@ pub module
 
 must only panic explicitly
 
+import ./src/drawing
 import ./src/geometry
 import ./src/grid
 import ./src/layout
@@ -55,4 +56,33 @@ pub fn parse(text: Str, max_expansion: Size = default_max_expansion) -> Layout f
   claim if fails error { meaning.is_fair(words.lines_of_words(text), error) }
 
   layout.read_layout(text, max_expansion)
+}
+
+// Drawing a layout and parsing it again gives the same areas and sizes, at any max_expansion.
+// - It assumes that each size's word reads back as that size, which is only tested.
+pub proof fn a_drawn_layout_reads_back(drawn: Layout, max_expansion: Size) {
+  claim if drawn.sizes_read_back() and drawn.draw() returns text {
+    parse(text, max_expansion) == drawn
+  }
+
+  if drawn.sizes_read_back() and drawn.draw() returns text {
+    lines = words.lines_of_words(text)
+    layout.drawn_text_is_read(drawn, text, lines)
+    if parse(text, max_expansion) returns again { layout.one_layout(lines, again, drawn) }
+  }
+}
+
+// The same, for a grid that's drawn by itself.
+pub proof fn a_drawn_grid_reads_back(drawn: Grid, max_expansion: Size) {
+  claim if drawing.sizes_read_back(drawn) and drawn.draw() returns text {
+    parse(text, max_expansion).grid == drawn
+  }
+
+  if drawing.sizes_read_back(drawn) and drawn.draw() returns text {
+    alone = layout.holding(drawn)
+    layout.text_is_complete(alone, text, [])
+    lines = words.lines_of_words(text)
+    layout.drawn_text_is_read(alone, text, lines)
+    if parse(text, max_expansion) returns again { layout.one_layout(lines, again, alone) }
+  }
 }

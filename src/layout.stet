@@ -1,17 +1,19 @@
 // A whole drawing, with the drawings inside its areas.
-part proofs/layout
+part proofs/layout, proofs/layout_text
 
-import ./drawing { draw_grid }
-import ./geometry { Cell }
+import ./drawing { draw_grid, is_table_of, ruler_height, sizes_read_back }
+import ./geometry { Cell, is_in_reading_order }
 import ./grid { Grid }
 import ./meaning {
-  draws, fills, is_fair, is_over_limit, is_true_of, is_true_of_a_drawing, is_well_formed, lays_out,
-  lines_from, path_of, spells, writes,
+  copies, draws, fills, is_fair, is_over_limit, is_true_of, is_true_of_a_drawing, is_well_formed,
+  lays_out, lines_from, path_of, spells, writes,
 }
 import ./problems { ParseError, error_at }
+import ./proofs/round_trip { table_draws_its_grid, table_in }
+import ./proofs/spacing { is_unbroken, is_whole_lines, word_table }
 import ./reading { read_grid }
 import ./repeats { Budget }
-import ./words { Word, Words, is_name, lines_of_words }
+import ./words { Word, Words, is_name, is_one_word, lines_of_words, words_in }
 
 // `grid` is the outermost drawing. `nested` has all of the others, in the order they were written,
 // each under its area's path, such as "main" or "main.chart". Being flat, it can hold any depth.
@@ -28,9 +30,22 @@ pub fn Layout.inside(self, path: Str) -> read Grid? { @nested.get(path) }
 pub fn Layout.draw(self) -> Text {
   claim terminates
   claim never panics
+  claim if @sizes_read_back() { @is_drawn_as(result) }
 
   var text = @grid.draw()
-  for path, grid in @nested { text.add("\n{path}:\n{draw_grid(grid, "  ")}") }
+  spec var paths: [Text] = []
+  for path, grid in @nested {
+    invariant is_whole_lines(text)
+    invariant every each, _ in @nested { paths.has(each) != _rest.has(each) }
+    invariant if @sizes_read_back() { @is_written_in(word_table(text), paths) }
+
+    inner = draw_grid(grid, "  ")
+    proof if @sizes_read_back() { section_is_added(self, paths, text, path, inner) }
+    text.add("\n{path}:\n{inner}")
+    spec paths = paths + [path]
+  }
+
+  proof if @sizes_read_back() { text_is_complete(self, text, paths) }
   text
 }
 

@@ -116,3 +116,19 @@ proof fn splits_at_space(a: [u8], b: [u8]) {
     splits_at_space(a[end + 1..], b)
   }
 }
+
+// `Str.lines` drops a byte order mark, and `word_table` doesn't.
+pub proof fn mark_is_in_first_word(text: [u8]) {
+  claim if text.starts_with("\u{feff}") {
+    word_table(text).size >= 1 and word_table(text)[0][0].starts_with("\u{feff}")
+  }
+
+  if text.starts_with("\u{feff}") {
+    line = text.line_list()[0]
+    prove line.starts_with("\u{feff}")
+    code = line.cut('#').0
+    prove code.starts_with("\u{feff}")
+    prove code.split_where(is_blank)[0].starts_with("\u{feff}")
+    prove words_in(line).size >= 1 and words_in(line)[0].starts_with("\u{feff}")
+  }
+}
