@@ -1,4 +1,4 @@
-import gridareas { Cell, ParseError, parse }
+import gridareas { Cell, ParseError, TrackSize, Unit, parse }
 import ./helpers { areas_of, refusal }
 
 test "head head above side main" {
@@ -73,4 +73,30 @@ test "a bad word is quoted, with hidden characters spelled out" {
   expect refusal("a 3d b") == "line 1, column 3: '3d' isn't a name, a size or dots"
   expect refusal("a\u{a0}b\u{1b}")
     == `line 1, column 1: 'a\u{00a0}b\u{001b}' isn't a name, a size or dots`
+}
+
+test refusal {
+  ""          => "line 1, column 1: a drawing needs at least one row of cells"
+  "a*0"       => "line 1, column 1: 'a*0' isn't a word with a count of 1 or more, such as head*3"
+  "a 1fr b"   => "line 1, column 3: '1fr' is a size, and a row takes only one, at either end"
+  "a\n1fr\nb" => "line 2, column 1: column sizes go on one line, above or below all of the rows"
+  "a\na: b"   => "line 2, column 1: a heading is an area's path and a colon, alone on a line, such as main.chart:"
+}
+
+// The proofs take these from the code, so here they're written out from README.md.
+test "each unit is spelled as README.md says" {
+  symbols = Unit.all.map(unit => "{TrackSize.amount(1.5, unit)}")
+  expect symbols.join(" ")
+    == "1.5 1.5fr 1.5% 1.5px 1.5pt 1.5mm 1.5cm 1.5in 1.5em 1.5rem 1.5ch 1.5vw 1.5vh"
+  expect parse("{symbols.join(" ")}\na*13").grid.column_sizes
+    == Unit.all.map(unit => TrackSize.amount(1.5, unit))
+}
+
+test "a name has letters, digits, _ and -, and begins with a letter or _" {
+  c = Char(u8(each(33..127)))
+  is_letter = c is 'a'..='z' | 'A'..='Z' | '_'
+  for (word, is_name) in [("{c}z", is_letter), ("a{c}z", is_letter or c is '0'..='9' | '-')] {
+    names = parse(word).grid.areas.keys() catch _ { [] }
+    expect (word, names == [word]) == (word, is_name)
+  }
 }
