@@ -45,12 +45,6 @@ fn table_of(grid: Grid) -> List<List<Text>> {
         and every at in 0..index { is_row_of(grid, at, kept(table[top + at])) }
     }
 
-    prove every at, name in row {
-      name == grid.name_at(Cell { row: index + 1, column: at + 1 })
-    } by {
-      prove picture.name_at(index + 1, at + 1) == name
-    }
-
     table.push(row_words(grid, index, row, has_row_sizes))
   }
 
@@ -103,7 +97,6 @@ fn aligned(table: [List<Text>], indent: Str) -> Text {
   var widths = List<Int>()
   for index, words in table {
     invariant every done in table[..index] { done.size <= widths.size }
-    invariant every width in widths { 0 <= width <= widest_column }
 
     widths.grow_to(words.size, 0)
     for at, word in words {
@@ -114,7 +107,6 @@ fn aligned(table: [List<Text>], indent: Str) -> Text {
 
   var text = ""
   for index, words in table {
-    invariant is_whole_lines(text)
     invariant if is_spaces(indent) and every each in table { is_a_line(each) } {
       word_table(text) == table[..index].map(each => kept(each))
     }

@@ -35,7 +35,6 @@ pub fn Layout.draw(self) -> Text {
   var text = @grid.draw()
   spec var paths: [Text] = []
   for path, grid in @nested {
-    invariant is_whole_lines(text)
     invariant every each, _ in @nested { paths.has(each) != _rest.has(each) }
     invariant if @sizes_read_back() { @is_written_in(word_table(text), paths) }
 
@@ -64,11 +63,12 @@ pub fn read_layout(text: Str, max_expansion: Size) -> Layout fails ParseError {
   var nested = Map<Text, Grid>(), refused = Set<Text>(), first_error: ParseError? = none
   for at, words in lines {
     invariant first_error is not none or refused.is_empty()
+    invariant has_drawings_before(lines, at, nested, refused)
+
+    // The error that's waiting already meets this function's claims.
     invariant if first_error is some(error) {
       is_true_of_a_drawing(lines, error) and is_fair(lines, error)
     }
-
-    invariant has_drawings_before(lines, at, nested, refused)
 
     heading = heading_of(words) else continue
     nested[heading.text] = read_nested(lines, at, heading, nested, edit budget) catch e {

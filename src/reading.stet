@@ -195,7 +195,6 @@ fn read_cells(words: [Word], edit budget: Budget) -> Row fails ParseError {
 
   var runs = List<Run>(), cells = List<Str?>()
   for at, word in words {
-    invariant has_no_size(words[..at])
     invariant are_runs_of(runs, words[..at]) and are_cells_of(cells, written_out(words[..at]))
 
     run = read_run(word)

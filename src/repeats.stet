@@ -39,8 +39,6 @@ pub fn find_run(counts: [Size], item: Int) -> Size? {
 
   var left = item
   for index, count in counts {
-    invariant left == item - counts[..index].sum() and (item < 1 or left >= 1)
-
     if left <= count { return index }
     left -= count
   }

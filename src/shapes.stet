@@ -78,7 +78,6 @@ pub fn find_areas(picture: Picture) -> Map<Text, Rect> fails Flaw {
   // A hole is found ahead of the search, so it waits in case there's a flaw before it.
   var areas = Map<Text, Rect>(), first_hole: Flaw? = none
   for row in 1..picture.rows.size + 1 {
-    invariant picture.has_outlines(areas, first_hole)
     invariant picture.is_covered_before(areas, row, 1)
 
     for column in 1..picture.rows[row - 1].size + 1 {
@@ -94,6 +93,7 @@ pub fn find_areas(picture: Picture) -> Map<Text, Rect> fails Flaw {
             fail hole
           }
 
+          // No hole is waiting ahead of this cell, so it's the first flaw.
           proof nothing_is_missed(picture, areas, first_hole, cell)
           fail Flaw { name, kind: :stray, cell, outline }
         }

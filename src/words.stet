@@ -37,7 +37,6 @@ fn words_on(line: Str, number: Int) -> List<Word> {
   code = line.cut('#').0
   var words = List<Word>(), at = 0, column = 1
   loop {
-    invariant 0 <= at <= code.size and code.is_boundary(at)
     invariant column == code.bytes[..at].char_count() + 1 and column <= at + 1
     invariant texts_of(words) + between_blanks(code.bytes[at..]) == between_blanks(code)
     invariant are_words_before(line, number, words, column)

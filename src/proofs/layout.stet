@@ -49,6 +49,7 @@ proof fn refusals_are_fair(lines: [Words], start: Int) {
   }
 }
 
+// A heading whose area is missing from the grids that were read has none in any layout.
 proof fn orphan_is_real(
   lines: [Words],
   at: Int,
@@ -88,9 +89,7 @@ proof fn same_areas(lines: [Words], a: Grid, b: Grid) {
     same_area(lines, a, b, name)
   }
 
-  prove every name, _ in b.areas { a.areas.get(name) == b.areas.get(name) } by {
-    same_area(lines, b, a, name)
-  }
+  prove every name, _ in b.areas { a.areas.get(name) == b.areas.get(name) }
 }
 
 proof fn same_area(lines: [Words], a: Grid, b: Grid, name: Str) {

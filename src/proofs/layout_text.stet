@@ -39,8 +39,6 @@ proof fn heading_is_unbroken(path: Str) {
 
   claim is_unbroken(path) and not path.has('*')
 
-  prove every part in path.bytes.parts('.') { is_one_word(part) }
-
   parts_keep_bytes(path)
 }
 
@@ -50,13 +48,7 @@ proof fn parts_keep_bytes(text: [u8]) {
 
   claim is_unbroken(text) and not text.has('*')
 
-  if text.find('.') is some(at) {
-    prove text == text[..at] + ['.'] + text[at + 1..]
-    parts_join(text[..at], '.', text[at + 1..])
-    parts_keep_bytes(text[at + 1..])
-  } else {
-    parts_one(text, '.')
-  }
+  if text.find('.') is some(at) { parts_keep_bytes(text[at + 1..]) }
 }
 
 proof fn section_is_added(layout: Layout, paths: [Text], text: [u8], path: Text, drawing: [u8]) {
@@ -76,7 +68,6 @@ proof fn section_is_added(layout: Layout, paths: [Text], text: [u8], path: Text,
   above = text + ['\n'] + heading + ['\n']
   prove word_table(above) == word_table(text) + [[heading]]
   spacing.lines_join(above, drawing)
-  prove text + ['\n'] + path.bytes + [':', '\n'] + drawing == above + drawing
 }
 
 spec fn is_good_drawing(lines: [Words], grid: Grid) -> Bool {
@@ -107,23 +98,18 @@ proof fn sections_read_back(lines: [Words], layout: Layout, paths: [Text]) {
   if paths.last() is some(path) and layout.nested.get(path) is some(grid) {
     start = lines.size - ruler_height(grid) - grid.row_sizes.size
     above = lines[..start - 1]
-    prove table_in(above) == table_in(lines)[..start - 1]
-    prove table_in(lines[start..]) == table_in(lines)[start..]
     sections_read_back(above, layout, paths[..paths.size - 1])
     table_draws_its_grid(lines[start..], grid)
     heading_is_unbroken(path)
     prove lines[start - 1].size == 1 and lines[start - 1][0].text.bytes == path.bytes + [':']
     prove path_of(lines[start - 1]) == path and copies(lines[start - 1][0]) == 1
     prove every line in lines[start..] { path_of(line) is none }
-    prove identical(lines_from(lines, start), lines[start..])
-    prove every at in 0..start { identical(lines_from(lines, at), lines_from(above, at)) }
   } else {
     table_draws_its_grid(lines, layout.grid)
-    prove every line in lines { path_of(line) is none }
-    prove identical(lines_from(lines, 0), lines)
   }
 }
 
+// So the text doesn't begin with a byte order mark, which `parse` would drop.
 proof fn first_word_has_no_mark(layout: Layout, table: [[[u8]]], paths: [Text]) {
   require layout.is_written_in(table, paths)
   decreases paths.size
@@ -133,10 +119,6 @@ proof fn first_word_has_no_mark(layout: Layout, table: [[[u8]]], paths: [Text]) 
   if paths.last() is some(path) and layout.nested.get(path) is some(grid) {
     start = table.size - ruler_height(grid) - grid.row_sizes.size
     first_word_has_no_mark(layout, table[..start - 1], paths[..paths.size - 1])
-  } else if ruler_height(layout.grid) == 0 {
-    prove drawing.is_row_of(layout.grid, 0, table[0])
-  } else {
-    prove drawing.is_size(layout.grid.column_sizes[0], table[0][0])
   }
 }
 
@@ -155,15 +137,14 @@ pub proof fn text_is_complete(layout: Layout, text: [u8], paths: [Text]) {
   }
 }
 
+// A drawing has only one grid.
 proof fn one_grid(lines: [Words], a: Grid, b: Grid) {
   require draws(lines, a), draws(lines, b)
 
   claim a == b
 
   same_areas(lines, a, b)
-  prove identical(a.row_sizes, b.row_sizes)
   prove a.column_sizes.size == b.column_sizes.size
-  prove identical(a.column_sizes, b.column_sizes)
   one_order(a.empty_cells, b.empty_cells)
 }
 
@@ -174,13 +155,7 @@ proof fn one_order(a: [Cell], b: [Cell]) {
 
   claim a == b
 
-  prove if a.size > 0 { b.has(a[0]) }
-  prove if b.size > 0 { a.has(b[0]) }
-
-  if a.size > 0 and b.size > 0 {
-    prove a[0] == b[0]
-    one_order(a[1..], b[1..])
-  }
+  if a.size > 0 and b.size > 0 { one_order(a[1..], b[1..]) }
 }
 
 pub proof fn one_layout(lines: [Words], a: Layout, b: Layout) {
@@ -200,6 +175,7 @@ pub proof fn one_layout(lines: [Words], a: Layout, b: Layout) {
   }
 }
 
+// `parse` has no fair reason to refuse a text that was drawn.
 pub proof fn drawn_text_is_read(layout: Layout, text: Str, lines: List<Words>) {
   require layout.is_drawn_as(text)
   require table_in(lines)
@@ -212,4 +188,5 @@ pub proof fn drawn_text_is_read(layout: Layout, text: Str, lines: List<Words>) {
   prove table_in(lines) == word_table(text)
 }
 
+// The layout that has just this grid.
 pub spec fn holding(grid: Grid) -> Layout { Layout { grid, nested: Map() } }

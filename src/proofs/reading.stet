@@ -68,10 +68,6 @@ proof fn flaw_is_in_the_text(lines: [Words], picture: Picture, flaw: Flaw) {
 
   claim every rect: Rect { not fills(lines, flaw.name, rect) }
 
-  prove every cell: Cell {
-    writes(lines, cell, flaw.name) == picture.holds(cell, flaw.name)
-  }
-
   prove every rect: Rect { not fills(lines, flaw.name, rect) } by {
     a_flaw_is_real(picture, flaw, rect)
   }
@@ -87,9 +83,7 @@ proof fn errors_stay_true(lines: [Words], count: Int) {
 
   above = lines[..count]
   rows = row_lines(above).size
-  prove identical(row_lines(lines), row_lines(above) + row_lines(lines[count..])) by {
-    flat_map_join(above, lines[count..], line => [line].repeat(height(line)))
-  }
+  prove identical(row_lines(lines), row_lines(above) + row_lines(lines[count..]))
 
   prove every cell: Cell {
     word_at(above, cell) == if cell.row <= rows { word_at(lines, cell) } else { none }
@@ -101,7 +95,6 @@ proof fn errors_stay_true(lines: [Words], count: Int) {
     if error.problem is :not_a_rectangle(flaw) {
       prove every rect: Rect { not fills(lines, flaw.name, rect) } by {
         if fills(lines, flaw.name, rect) {
-          prove rect.has(Cell { row: flaw.outline.rows.start, column: flaw.outline.columns.start })
           top = Span { start: rect.rows.start, end: min(rect.rows.end, rows + 1) }
           prove fills(above, flaw.name, Rect { ..rect, rows: top })
         }

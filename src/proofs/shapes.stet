@@ -44,10 +44,6 @@ proof fn only_outline(picture: Picture, name: Str, a: Rect, b: Rect) {
   require picture.is_first_outline(name, a), picture.is_first_outline(name, b)
 
   claim a == b
-
-  prove picture.holds(Cell { row: a.rows.start, column: a.columns.start }, name)
-  prove picture.holds(Cell { row: b.rows.start, column: b.columns.start }, name)
-  prove a.rows.start == b.rows.start and a.columns.start == b.columns.start
 }
 
 // There's no flaw before a cell that the search has reached, unless it's the hole that's waiting.

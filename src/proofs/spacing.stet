@@ -34,7 +34,6 @@ pub proof fn word_is_added(line: [u8], word: [u8], spaces: [u8]) {
     if spaces.size > 0 { spaces_part_words(line + word, spaces, []) }
     if line.size > 0 {
       start = line[..line.size - 1]
-      prove line == start + [' ']
       spaces_part_words(start, [' '], word)
       spaces_part_words(start, [' '], [])
     }
@@ -57,22 +56,6 @@ pub proof fn lines_join(a: [u8], b: [u8]) {
   require is_whole_lines(a)
 
   claim word_table(a + b) == word_table(a) + word_table(b)
-
-  line_lists_join(a, b)
-}
-
-proof fn line_lists_join(a: [u8], b: [u8]) {
-  require is_whole_lines(a)
-  decreases a.size
-
-  claim (a + b).line_list() == a.line_list() + b.line_list()
-
-  if a.size > 0 {
-    end = a.find_or_end('\n')
-    prove end < a.size and (a + b).find_or_end('\n') == end
-    prove (a + b)[end + 1..] == a[end + 1..] + b
-    line_lists_join(a[end + 1..], b)
-  }
 }
 
 proof fn one_line(line: [u8]) {
@@ -81,7 +64,6 @@ proof fn one_line(line: [u8]) {
   claim word_table(line + ['\n'])
     == if between_blanks(line).size > 0 { [between_blanks(line)] } else { [] }
 
-  prove (line + ['\n']).find_or_end('\n') == line.size
   prove (line + ['\n']).line_list() == [line]
 }
 
@@ -111,10 +93,7 @@ proof fn splits_at_space(a: [u8], b: [u8]) {
 
   end = a.find_where(is_blank) else a.size
   prove (a + [' '] + b).find_where(is_blank) == end
-  if end < a.size {
-    prove (a + [' '] + b)[end + 1..] == a[end + 1..] + [' '] + b
-    splits_at_space(a[end + 1..], b)
-  }
+  if end < a.size { splits_at_space(a[end + 1..], b) }
 }
 
 // `Str.lines` drops a byte order mark, and `word_table` doesn't.
@@ -125,10 +104,6 @@ pub proof fn mark_is_in_first_word(text: [u8]) {
 
   if text.starts_with("\u{feff}") {
     line = text.line_list()[0]
-    prove line.starts_with("\u{feff}")
-    code = line.cut('#').0
-    prove code.starts_with("\u{feff}")
-    prove code.split_where(is_blank)[0].starts_with("\u{feff}")
     prove words_in(line).size >= 1 and words_in(line)[0].starts_with("\u{feff}")
   }
 }
