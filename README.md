@@ -52,6 +52,8 @@ Every name has to fill one solid rectangle. If one doesn't, as in `head head` ab
 
     line 2, column 6: 'head' isn't one rectangle: it spans rows 1-2, columns 1-2, but is missing from row 2, column 2
 
+If a text has several mistakes, the error is for the first line that's wrong. NOTES.md has the details.
+
 ## Placements
 
 Rows, columns and lines count from 1, so column 1 lies between lines 1 and 2. A negative number counts back from the end. The area `side` names its top and left lines `side-start`, and its bottom and right lines `side-end`.
@@ -86,16 +88,35 @@ So that a slip such as `a*99999999999` can't use up your memory, repeat counts m
 
 ## What's proved
 
-- Once a drawing has been read into cells, each name's area is exactly the cells that hold it, and no name is left out.
-- If those cells are refused, the name in the error fills no rectangle. The cell in the error is a hole in the rectangle that the error gives, or a stray outside it.
-- In every grid, areas and empty cells cover each cell exactly once, and nothing lies outside.
-- `line` gives each area's edges under its `-start` and `-end` names, and knows no other names.
-- Every placement that's accepted is inside the grid. Once its words have been read, each axis that it gives lands on just the lines that it asks for.
-- `draw` starts from cells that have each name throughout its area, and nowhere else. Writing them as text is only tested.
-- `parse`, `place` and a layout's `draw` always end. No index or sum in the package can go wrong, apart from two assumptions that are checked at run time: that a flaw's cell came from some word of the text, and that a line's length fits in an Int.
+The claims on `parse` are in gridareas.stet, and src/meaning.stet defines their terms.
+
+**Parsing**
+- If a text is accepted, each name's area is exactly the cells where it's written, with repeats written out, and no name is left out. Each row and column has the size that's written for it. That goes for every nested drawing too, and there are no grids but those.
+- If it's refused for its shape, the name in the error really fills no rectangle. The error's line and column are those of the word that made its cell, counting characters. That cell is a hole in the rectangle that the error gives, or a stray outside it. Among the cells that were read, none before it breaks a rectangle.
+- A text that follows the rules under Drawings is accepted. The one exception is the error for `max_expansion`, and only a text with a count over 1 can get that.
+
+**Every layout**
+- Areas and empty cells cover each cell of a grid exactly once, and nothing lies outside.
+- It has only names and sizes that a drawing can hold, and each nested path names an area of its parent.
+- `line` gives each area's edges under its `-start` and `-end` names, and knows no other names. `line_names` lists just those names, each on the line that `line` gives.
+
+**Drawing**
+- Drawing a layout or a grid, and parsing the text, gives an equal one, at any `max_expansion`. **This assumes that each size prints as one word that reads back as that size,** which is only tested, since the prover can't follow how a float prints.
+
+**Placing**
+- Every placement that's accepted is inside the grid.
+- Once its words have been read, a placement is accepted just if it fits, and lands on the lines that it asks for. An axis that it leaves out is the shortest span that holds the areas that it names, or the whole grid if it names none.
+
+**Crashes**
+- `parse`, `place` and a layout's `draw` always end, and never panic. No index or sum in the package can go wrong, and no rule is left to a check at run time. The proofs say nothing about time or memory.
 
 ## What's only tested
 
-- Reading text: cells, sizes, repeats, headings, the words of a placement, and the line and column in an error.
-- That drawing a layout and parsing it again gives the same areas and sizes. That's tried on generated layouts, and on ones with millions of cells.
-- The axis that a placement leaves out, that a good placement is accepted, and `line_names`.
+The proofs share the code's idea of which words are names and which size a word stands for. They show that a name can't be taken for anything else, and that a size is finite and has no minus sign.
+
+- Which characters a name may have, and a size's number and unit. That a size reads back is tried on generated floats, with every unit.
+- Which error is reported when a text has several, that a badly formed text is refused, and the position and wording of each error that isn't about a shape. tests/plain.tests is a slow, separate parser, and `parse` is compared with it on about 20,000 short texts and on generated ones.
+- Just when repeats go over `max_expansion`.
+- Reading the words of a placement, and which error a refused one gets. Each form with `from` or `to` is tried on generated grids.
+- The order of `areas` and `nested`, that `line_names` lists each name once and in its order, and how `draw` lines up its columns.
+- Speed, on drawings with millions of cells that are accepted or refused (test/large.stet).
