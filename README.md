@@ -92,8 +92,9 @@ The claims on `parse` are in gridareas.stet, and src/meaning.stet defines their 
 
 **Parsing**
 - If a text is accepted, each name's area is exactly the cells where it's written, with repeats written out, and no name is left out. Each row and column has the size that's written for it. That goes for every nested drawing too, and there are no grids but those.
-- If it's refused for its shape, the name in the error really fills no rectangle. The error's line and column are those of the word that made its cell, counting characters. That cell is a hole in the rectangle that the error gives, or a stray outside it. Among the cells that were read, none before it breaks a rectangle.
-- A text that follows the rules under Drawings is accepted. The one exception is the error for `max_expansion`, and only a text with a count over 1 can get that.
+- If it's refused for its shape, the name in the error really fills no rectangle. The error's line and column are those of the word that made its cell, counting characters. That cell is a hole in the rectangle that the error gives, or a stray outside it.
+- The search for such a cell gives the first in reading order. That `parse` puts it ahead of mistakes further down is only tested.
+- A well-formed text that describes some layout is accepted. The one exception is the error for `max_expansion`, and only a text with a count over 1 can get that.
 
 **Every layout**
 - Areas and empty cells cover each cell of a grid exactly once, and nothing lies outside.
