@@ -22,6 +22,10 @@ test "sizes go along any edge, and a row without one is auto" {
   expect grid.areas == parse("a a\nb c").grid.areas
 }
 
+test "a comment doesn't hide the rows after a carriage return" {
+  expect parse("head head # The top\rside main").grid == parse("head head\nside main").grid
+}
+
 test "a run of dots is one empty cell" {
   grid = parse("head ....\n. .").grid
   expect grid.empty_cells.map(cell => (cell.row, cell.column)) == [(1, 2), (2, 1), (2, 2)]
