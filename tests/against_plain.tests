@@ -83,6 +83,8 @@ table Gap | text: Str {
 table Break | text: Str {
   plain     | "\n"
   windows   | "\r\n"
+  mac       | "\r"
+  mixed     | " # a\r\r\n# a\n\r"
   blank     | "\n \n\t"
   comment   | "# é a\n  # 1fr\n "
 }

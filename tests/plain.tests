@@ -67,7 +67,8 @@ pub fn plain_outcome(text: Str) -> Text {
 fn tokens(text: Str) -> List<List<Token>> {
   var lines = List<List<Token>>(), found = List<Token>(), line = 1, column = 1
   var is_in_word = false, is_in_comment = false
-  for c in "{text.trim_prefix("\u{feff}").replace("\r\n", "\n")}\n".chars {
+  unmarked = text.trim_prefix("\u{feff}")
+  for c in "{unmarked.replace("\r\n", "\n").replace("\r", "\n")}\n".chars {
     is_in_comment = c == '#' or (is_in_comment and c != '\n')
     was_in_word = is_in_word
     is_in_word = not is_in_comment and c is not ' ' | '\t' | '\n'
