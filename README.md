@@ -34,7 +34,7 @@ demo/main.stet is a longer program.
 
 ## Drawings
 
-Each line is a row, and spaces or tabs separate its cells. Blank lines and indentation don't matter, and `#` begins a comment.
+Each line is a row, and spaces or tabs separate its cells. A line ends at LF, CR LF or CR. Blank lines and indentation don't matter, and `#` begins a comment.
 
 | Write | For |
 |-|-|

@@ -13,7 +13,7 @@ import ./proofs/round_trip { table_draws_its_grid, table_in }
 import ./proofs/spacing { is_unbroken, is_whole_lines, word_table }
 import ./reading { read_grid }
 import ./repeats { Budget }
-import ./words { Word, Words, is_name, is_one_word, lines_of_words, words_in }
+import ./words { Word, Words, is_name, is_one_word, lines_in, lines_of_words, unmarked, words_in }
 
 // `grid` is the outermost drawing. `nested` has all of the others, in the order they were written,
 // each under its area's path, such as "main" or "main.chart". Being flat, it can hold any depth.

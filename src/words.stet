@@ -10,22 +10,48 @@ pub data Word { text: Str, line: Int, column: Int }
 pub type Words = List<Word> where it.size >= 1
 
 const blanks = ascii_set(" \t")
+const line_ends = ascii_set("\r\n")
 
 // Returns the words of each line that has any. A # begins a comment.
 pub fn lines_of_words(text: Str) -> List<Words> {
   // No word is lost, made up or moved, and each knows where it is.
   claim result.map(words => texts_of(words))
-    == text.lines().map(line => words_in(line)).filter(words => words.size > 0)
+    == lines_in(unmarked(text)).map(line => words_in(line)).filter(words => words.size > 0)
   claim every words in result {
-    text.lines().get(words[0].line - 1) is some(line) and are_words_on(line, words[0].line, words)
+    lines_in(unmarked(text)).get(words[0].line - 1) is some(line)
+      and are_words_on(line, words[0].line, words)
   }
 
   claim every at in 1..result.size { result[at - 1][0].line < result[at][0].line }
 
   var lines = List<Words>()
-  for index, line in text.lines() {
+  for index, line in split_lines(text.trim_prefix("\u{feff}")) {
+    invariant lines.map(words => texts_of(words))
+      == lines_in(unmarked(text))[..index]
+        .map(each => words_in(each))
+        .filter(words => words.size > 0)
+
     words = words_on(line, index + 1)
     if not words.is_empty() { lines.push(words) }
+  }
+
+  lines
+}
+
+// A line ends at LF, CR LF or CR. `Str.lines` knows only the first two.
+fn split_lines(text: Str) -> List<Str> {
+  claim result.map(line => line.bytes) == lines_in(text)
+
+  var lines = List<Str>(), rest = text
+  while not rest.is_empty() {
+    invariant lines.map(line => line.bytes) + lines_in(rest) == lines_in(text)
+    invariant lines.size + rest.size <= text.size
+    decreases rest.size
+
+    end = rest.find_in_or_end(line_ends)
+    prove end == (rest.bytes.find_where(is_line_end) else rest.size)
+    lines.push(rest[..end])
+    rest = rest[end..].trim_prefix("\r").trim_prefix("\n")
   }
 
   lines
@@ -84,6 +110,20 @@ pub fn quoted(text: Str) -> Text {
 }
 
 // The claims are written in these terms.
+
+// The text without a byte order mark.
+pub spec fn unmarked(text: [u8]) -> [u8] { text.strip_prefix("\u{feff}") else text }
+
+pub spec fn is_line_end(byte: u8) -> Bool { byte is '\r' | '\n' }
+
+pub spec fn lines_in(text: [u8]) -> [[u8]] {
+  decreases text.size
+
+  if text.size == 0 { return [] }
+  end = text.find_where(is_line_end) else return [text]
+  next = if text[end..] is ['\r', '\n', ..] { end + 2 } else { end + 1 }
+  [text[..end]] + lines_in(text[next..])
+}
 
 pub spec fn is_blank(byte: u8) -> Bool { byte is ' ' | '\t' }
 

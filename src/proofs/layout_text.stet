@@ -179,12 +179,12 @@ pub proof fn one_layout(lines: [Words], a: Layout, b: Layout) {
 pub proof fn drawn_text_is_read(layout: Layout, text: Str, lines: List<Words>) {
   require layout.is_drawn_as(text)
   require table_in(lines)
-    == text.lines().map(line => words_in(line)).filter(words => words.size > 0)
+    == lines_in(unmarked(text)).map(line => words_in(line)).filter(words => words.size > 0)
 
   claim spells(lines, layout)
   claim every error: ParseError { not is_fair(lines, error) }
 
-  prove text.lines().map(line => line.bytes) == text.bytes.line_list()
+  prove unmarked(text) == text.bytes
   prove table_in(lines) == word_table(text)
 }
 

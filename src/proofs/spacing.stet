@@ -1,9 +1,9 @@
 // Lemmas about how text that's put together from words, spaces and line breaks splits up again.
-import ../words { between_blanks, is_blank, words_in }
+import ../words { between_blanks, is_blank, is_line_end, lines_in, words_in }
 
 // The words on each line that has any.
 pub spec fn word_table(text: [u8]) -> [[[u8]]] {
-  text.line_list().map(line => words_in(line)).filter(words => words.size > 0)
+  lines_in(text).map(line => words_in(line)).filter(words => words.size > 0)
 }
 
 pub spec fn is_whole_lines(text: [u8]) -> Bool { text.size == 0 or text[text.size - 1] == '\n' }
@@ -56,6 +56,22 @@ pub proof fn lines_join(a: [u8], b: [u8]) {
   require is_whole_lines(a)
 
   claim word_table(a + b) == word_table(a) + word_table(b)
+
+  lines_stay_apart(a, b)
+}
+
+proof fn lines_stay_apart(a: [u8], b: [u8]) {
+  require is_whole_lines(a)
+  decreases a.size
+
+  claim lines_in(a + b) == lines_in(a) + lines_in(b)
+
+  if a.find_where(is_line_end) is some(end) {
+    next = if a[end..] is ['\r', '\n', ..] { end + 2 } else { end + 1 }
+    prove (a + b).find_where(is_line_end) == end
+    prove (a + b)[next..] == a[next..] + b
+    lines_stay_apart(a[next..], b)
+  }
 }
 
 proof fn one_line(line: [u8]) {
@@ -64,7 +80,8 @@ proof fn one_line(line: [u8]) {
   claim word_table(line + ['\n'])
     == if between_blanks(line).size > 0 { [between_blanks(line)] } else { [] }
 
-  prove (line + ['\n']).line_list() == [line]
+  prove (line + ['\n']).find_where(is_line_end) == line.size
+  prove lines_in(line + ['\n']) == [line]
 }
 
 proof fn one_word(word: [u8]) {
@@ -96,14 +113,14 @@ proof fn splits_at_space(a: [u8], b: [u8]) {
   if end < a.size { splits_at_space(a[end + 1..], b) }
 }
 
-// `Str.lines` drops a byte order mark, and `word_table` doesn't.
+// `lines_of_words` drops a byte order mark, and `word_table` doesn't.
 pub proof fn mark_is_in_first_word(text: [u8]) {
   claim if text.starts_with("\u{feff}") {
     word_table(text).size >= 1 and word_table(text)[0][0].starts_with("\u{feff}")
   }
 
   if text.starts_with("\u{feff}") {
-    line = text.line_list()[0]
+    line = lines_in(text)[0]
     prove words_in(line).size >= 1 and words_in(line)[0].starts_with("\u{feff}")
   }
 }
