@@ -79,6 +79,21 @@ test "a bad word is quoted, with hidden characters spelled out" {
     == `line 1, column 1: 'a\u{00a0}b\u{001b}' isn't a name, a size or dots`
 }
 
+// Unicode calls these letters and marks, but they show as nothing.
+test "invisible letters and marks are spelled out too" {
+  (hidden, spelled) = each(
+    ("\u{fe0f}", `\u{fe0f}`),
+    ("\u{34f}", `\u{034f}`),
+    ("\u{3164}", `\u{3164}`),
+    ("\u{e0100}", `\u{e0100}`),
+  )
+
+  expect refusal("main\nmain{hidden}:\na")
+    == "line 2, column 1: there's no area 'main{spelled}' to hold this drawing"
+  message = "{parse("main").grid.place("main{hidden}")}" catch e { "{e}" }
+  expect message == "there's no area 'main{spelled}'"
+}
+
 test refusal {
   ""          => "line 1, column 1: a drawing needs at least one row of cells"
   "a*0"       => "line 1, column 1: 'a*0' isn't a word with a count of 1 or more, such as head*3"
