@@ -102,7 +102,8 @@ fn continues_name(c: Char) -> Bool {
 pub fn quoted(text: Str) -> Text {
   var out = "'"
   for c in text.chars {
-    is_hidden = c.is_unsafe_to_print() or not unicode.is_printable(c)
+    is_hidden =
+      c.is_unsafe_to_print() or not unicode.is_printable(c) or unicode.is_default_ignorable(c)
     if is_hidden { out.add("\\u\{{Int(c).hex(4)}}") } else { out.push_char(c) }
   }
 
