@@ -92,7 +92,7 @@ The claims on `parse` are in gridareas.stet, and src/meaning.stet defines their 
 
 **Parsing**
 - If a text is accepted, each name's area is exactly the cells where it's written, with repeats written out, and no name is left out. Each row and column has the size that's written for it. That goes for every nested drawing too, and there are no grids but those.
-- If it's refused for its shape, the name in the error really fills no rectangle. The error's line and column are those of the word that made its cell, counting characters. That cell is a hole in the rectangle that the error gives, or a stray outside it.
+- If it's refused for its shape, the name in the error really fills no rectangle. The error's line and column are those of the word that made its cell, counting characters. That cell is a hole in the rectangle that the error gives, or a stray outside it. The rectangle begins at the name's first cell, and reaches as far right as the name goes on from there, and as far down, at least to the error's row.
 - The search for such a cell gives the first in reading order. That `parse` puts it ahead of mistakes further down is only tested.
 - A well-formed text that describes some layout is accepted. The one exception is the error for `max_expansion`, and only a text with a count over 1 can get that.
 

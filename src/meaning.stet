@@ -3,6 +3,7 @@ import ./geometry { Cell, Rect }
 import ./grid { Grid }
 import ./layout { Layout }
 import ./problems { ParseError }
+import ./shapes { Flaw }
 import ./sizes { TrackSize, parse_size }
 import ./words { Word, Words, is_area_name }
 
@@ -153,13 +154,29 @@ pub spec fn is_over_limit(words: [Word], error: ParseError) -> Bool {
 pub spec fn is_true_of(lines: [Words], error: ParseError) -> Bool {
   :not_a_rectangle(flaw) = error.problem else return true
   word = word_at(lines, flaw.cell) else return false
-  corner = Cell { row: flaw.outline.rows.start, column: flaw.outline.columns.start }
   word.line == error.line
     and word.column == error.column
-    and writes(lines, corner, flaw.name)
+    and has_its_outline(lines, flaw)
     and writes(lines, flaw.cell, flaw.name) == (flaw.kind == :stray)
     and flaw.outline.has(flaw.cell) == (flaw.kind == :hole)
     and every rect: Rect { not fills(lines, flaw.name, rect) }
+}
+
+// The outline begins at the name's first cell, and reaches as far right and as far down as the name
+// goes on from there. It may stop short only below the flaw, where a line may be unreadable.
+pub spec fn has_its_outline(lines: [Words], flaw: Flaw) -> Bool {
+  Rect { rows, columns } = flaw.outline
+  corner = Cell { row: rows.start, column: columns.start }
+  (every cell: Cell {
+    if cell.is_before(corner) { not writes(lines, cell, flaw.name) }
+  })
+    and (every cell: Cell {
+      if flaw.outline.has(cell) and (cell.row == corner.row or cell.column == corner.column) {
+        writes(lines, cell, flaw.name)
+      }
+    })
+    and not writes(lines, Cell { ..corner, column: columns.end }, flaw.name)
+    and (flaw.cell.row < rows.end or not writes(lines, Cell { ..corner, row: rows.end }, flaw.name))
 }
 
 pub spec fn path_of(line: Words) -> Str? { line[0].text.strip_suffix(":") }

@@ -5,8 +5,9 @@ import ./geometry { Cell, Rect, Span }
 import ./grid { Grid, grid_of, has_area_names }
 import ./meaning {
   cell_words, draws, fills, gives_areas, gives_row_size, gives_sizes, gives_tracks, height,
-  has_no_size, is_good_line, is_good_word, is_meant_as_size, is_over_limit, is_well_formed, width,
-  is_ruler, is_true_of, name_of, row_lines, without_sizes, word_at, writes, written_out,
+  has_its_outline, has_no_size, is_good_line, is_good_word, is_meant_as_size, is_over_limit,
+  is_well_formed, width, is_ruler, is_true_of, name_of, row_lines, without_sizes, word_at, writes,
+  written_out,
 }
 import ./problems { Mismatch, ParseError, error_at }
 import ./repeats { Budget, Run, find_run, read_run }

@@ -66,6 +66,7 @@ proof fn word_of_a_cell(runs: [Run], words: [Word], item: Int) {
 proof fn flaw_is_in_the_text(lines: [Words], picture: Picture, flaw: Flaw) {
   require is_picture_of(lines, picture), picture.has_flaw(flaw)
 
+  claim has_its_outline(lines, flaw)
   claim every rect: Rect { not fills(lines, flaw.name, rect) }
 
   prove every rect: Rect { not fills(lines, flaw.name, rect) } by {
