@@ -94,7 +94,7 @@ The claims on `parse` are in gridareas.stet, and src/meaning.stet defines their 
 - If a text is accepted, each name's area is exactly the cells where it's written, with repeats written out, and no name is left out. Each row and column has the size that's written for it. That goes for every nested drawing too, and there are no grids but those.
 - If it's refused for its shape, the name in the error really fills no rectangle. The error's line and column are those of the word that made its cell, counting characters. That cell is a hole in the rectangle that the error gives, or a stray outside it. The rectangle begins at the name's first cell, and reaches as far right as the name goes on from there, and as far down, at least to the error's row.
 - The search for such a cell gives the first in reading order. That `parse` puts it ahead of mistakes further down is only tested.
-- A well-formed text that describes some layout is accepted. The one exception is the error for `max_expansion`, and only a text with a count over 1 can get that.
+- A text is accepted just if it's well formed and describes some layout. The one exception is the error for `max_expansion`, and only a text with a count over 1 can get that.
 
 **Every layout**
 - Areas and empty cells cover each cell of a grid exactly once, and nothing lies outside.
@@ -116,7 +116,7 @@ The claims on `parse` are in gridareas.stet, and src/meaning.stet defines their 
 The proofs share the code's idea of which words are names and which size a word stands for. They show that a name can't be taken for anything else, and that a size is finite and has no minus sign.
 
 - Which characters a name may have, and a size's number and unit. That a size reads back is tried on generated floats, with every unit.
-- Which error is reported when a text has several, that a badly formed text is refused, and the position and wording of each error that isn't about a shape. tests/plain.tests is a slow, separate parser, and `parse` is compared with it on about 20,000 short texts and on generated ones.
+- Which error is reported when a text has several, and the position and wording of each error that isn't about a shape. tests/plain.tests is a slow, separate parser, and `parse` is compared with it on about 20,000 short texts and on generated ones.
 - Just when repeats go over `max_expansion`.
 - Reading the words of a placement, and which error a refused one gets. Each form with `from` or `to` is tried on generated grids.
 - The order of `areas` and `nested`, that `line_names` lists each name once and in its order, and how `draw` lines up its columns.

@@ -46,6 +46,9 @@ pub fn parse(text: Str, max_expansion: Size = default_max_expansion) -> Layout f
   // Each name fills exactly its area, with repeats written out, and each track has its given size.
   claim if succeeds { meaning.lays_out(words.lines_of_words(text), result) }
 
+  // Only a well-formed text is accepted, so no word, size or drawing is passed over.
+  claim if succeeds { meaning.spells(words.lines_of_words(text), result) }
+
   // If it's refused for its shape, the name really isn't a rectangle, and the error's line and
   // column are those of the word for a cell that breaks it.
   claim if fails error {

@@ -50,7 +50,7 @@ pub fn Layout.draw(self) -> Text {
 
 // Fails at the first line that's wrong.
 pub fn read_layout(text: Str, max_expansion: Size) -> Layout fails ParseError {
-  claim if succeeds { lays_out(lines_of_words(text), result) }
+  claim if succeeds { spells(lines_of_words(text), result) }
   claim if fails error { is_true_of_a_drawing(lines_of_words(text), error) }
   claim if fails error { is_fair(lines_of_words(text), error) }
 
@@ -64,6 +64,7 @@ pub fn read_layout(text: Str, max_expansion: Size) -> Layout fails ParseError {
   for at, words in lines {
     invariant first_error is not none or refused.is_empty()
     invariant has_drawings_before(lines, at, nested, refused)
+    invariant first_error is not none or are_good_sections_before(lines, at)
 
     // The error that's waiting already meets this function's claims.
     invariant if first_error is some(error) {
@@ -130,6 +131,8 @@ fn read_nested(
 
   claim if succeeds {
     draws(lines_from(lines, at + 1), result)
+      and is_well_formed(lines_from(lines, at + 1))
+      and lines[at].size == 1
       and is_path(heading.text)
       and not nested.has(heading.text)
   }

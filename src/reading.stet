@@ -47,7 +47,7 @@ type Draft {
 // Fails at the first line that's wrong. A drawing with no rows is reported at `start`.
 pub fn read_grid(lines: [Words], start: Word, edit budget: Budget) -> Grid fails ParseError {
   claim terminates
-  claim if succeeds { draws(lines, result) }
+  claim if succeeds { draws(lines, result) and is_well_formed(lines) }
   claim if fails error { is_true_of(lines, error) }
   claim if is_well_formed(lines) and fails error {
     error.problem is :not_a_rectangle(_) or any line in lines { is_over_limit(line, error) }
@@ -56,6 +56,7 @@ pub fn read_grid(lines: [Words], start: Word, edit budget: Budget) -> Grid fails
   var draft = Draft {}
   for index, words in lines {
     invariant identical(draft.lines, lines[..index])
+    invariant every at in 0..index { is_in_its_place(lines, at) }
 
     is_on_edge = index == 0 or index == lines.size - 1
     draft.read_line(words, is_on_edge, edit budget) catch e {
@@ -77,6 +78,7 @@ fn Draft.read_line(edit self, words: Words, is_on_edge: Bool, edit budget: Budge
 
   claim identical(@lines, if succeeds { old @lines + [words] } else { old @lines })
   claim if fails error { error.problem is not :not_a_rectangle(_) }
+  claim if succeeds { may_follow(old @lines, words, is_on_edge) }
   claim if fails error and may_follow(old @lines, words, is_on_edge) { is_over_limit(words, error) }
 
   if words.all(is_size) {
@@ -131,12 +133,13 @@ fn is_size(word: Word) -> Bool {
 fn read_ruler(words: Words, edit budget: Budget) -> Ruler fails ParseError {
   from words
 
-  claim if succeeds { gives_sizes(words, result.sizes) }
+  claim if succeeds { gives_sizes(words, result.sizes) and is_good_line(words) }
   claim if is_ruler(words) and is_good_line(words) and fails error { is_over_limit(words, error) }
 
   var sizes = List<TrackSize>()
   for at, word in words {
     invariant gives_sizes(words[..at], sizes)
+    invariant every done in words[..at] { is_good_word(done) and is_meant_as_size(done) }
 
     run = read_run(word)
     budget.expand(run, read_size(run.word), edit sizes)
@@ -158,7 +161,7 @@ fn read_row(words: Words, edit budget: Budget) -> Row fails ParseError {
 
   require not words.all(is_size)
 
-  claim if succeeds { result.reads(words) }
+  claim if succeeds { result.reads(words) and is_good_line(words) }
   claim if is_good_line(words) and fails error { is_over_limit(words, error) }
   claim if fails error { error.problem is not :not_a_rectangle(_) }
 
@@ -190,6 +193,10 @@ fn read_cells(words: [Word], edit budget: Budget) -> Row fails ParseError {
     are_runs_of(result.runs, words) and are_cells_of(result.cells, written_out(words))
   }
 
+  claim if succeeds {
+    every word in words { is_good_word(word) }
+  }
+
   claim if has_no_size(words) and (every word in words { is_good_word(word) }) and fails error {
     is_over_limit(words, error)
   }
@@ -197,6 +204,7 @@ fn read_cells(words: [Word], edit budget: Budget) -> Row fails ParseError {
   var runs = List<Run>(), cells = List<Str?>()
   for at, word in words {
     invariant are_runs_of(runs, words[..at]) and are_cells_of(cells, written_out(words[..at]))
+    invariant every done in words[..at] { is_good_word(done) }
 
     run = read_run(word)
     budget.expand(run, read_cell(run.word), edit cells)

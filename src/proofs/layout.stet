@@ -19,6 +19,17 @@ spec fn has_drawings_before(
     }
 }
 
+// Each heading above line `next` is alone on its line, is new, and has a well-formed drawing.
+spec fn are_good_sections_before(lines: [Words], next: Int) -> Bool {
+  0 <= next <= lines.size and every at in 0..next {
+    if path_of(lines[at]) is some(path) {
+      lines[at].size == 1
+        and is_well_formed(lines_from(lines, at + 1))
+        and every earlier in lines[..at] { path_of(earlier) != path }
+    }
+  }
+}
+
 // What `read_grid` claims of its errors is enough, for any drawing of a text.
 proof fn refusals_are_fair(lines: [Words], start: Int) {
   require start == 0 or (1 <= start <= lines.size and path_of(lines[start - 1]) is not none)

@@ -110,6 +110,14 @@ spec fn may_follow(above: [Words], line: Words, is_on_edge: Bool) -> Bool {
   }
 }
 
+// What `is_well_formed` asks of one line.
+spec fn is_in_its_place(lines: [Words], at: Int) -> Bool {
+  0 <= at < lines.size
+    and is_good_line(lines[at])
+    and width(lines[at]) == width(lines[0])
+    and if is_ruler(lines[at]) { at == 0 or (at == lines.size - 1 and not is_ruler(lines[0])) }
+}
+
 proof fn size_comes_off(line: Words) {
   spec last = line.size - 1
 
