@@ -49,3 +49,64 @@ test "a huge count is refused before anything is made" {
   expect refusal(text)
     == "line 1, column 1: written out, the repeats would add over 10,000,000 bytes (max_expansion)"
 }
+
+table Cell | text: Str {
+  dot      | "."
+  dots     | "..."
+  short    | "a"
+  wide     | "图表"
+}
+
+type Count = Int where 1 <= it <= 12
+type Edge = bare | left(Count) | right(Count)
+type Runs = List<(Cell, Count)> where 1 <= it.size <= 3
+
+// A drawing with one line of cells, and perhaps one of column sizes.
+type Strip { runs: Runs, edge: Edge, has_ruler: Bool }
+type Strips = List<Strip> where 1 <= it.size <= 3
+
+type Style = counted | once | in_full
+
+// Each word has a space after it, and the caller ends the line.
+fn Style.word(self, word: Str, count: Int) -> Text {
+  match self {
+    :counted => "{word}*{count} "
+    :once => "{word} "
+    :in_full => "{word} ".repeat(count)
+  }
+}
+
+fn Strip.text(self, style: Style) -> Text {
+  var cells = "", ruler = ""
+  for at, (cell, count) in @runs {
+    cells.add(style.word(if cell is :dot | :dots { cell.text } else { "{cell.text}{at}" }, count))
+    if @has_ruler { ruler.add(style.word("25%", count)) }
+  }
+
+  rows = match @edge {
+    :bare => cells
+    :left(count) if style is :in_full => "1fr {cells}\n".repeat(count)
+    :right(count) if style is :in_full => "{cells}auto \n".repeat(count)
+    :left(count) => style.word("1fr", count) + cells
+    :right(count) => cells + style.word("auto", count)
+  }
+
+  "{ruler}\n{rows}\n"
+}
+
+fn text_of(strips: [Strip], style: Style) -> Text {
+  var text = "n0 n1 n2\n"
+  for at, strip in strips { text.add("n{at}:\n{strip.text(style)}") }
+  text
+}
+
+test "max_expansion counts just the bytes that writing the repeats out adds" (strips: Strips) {
+  text = text_of(strips, :counted)
+  in_full = text_of(strips, :in_full)
+  added = in_full.replace("\n", "").size - text_of(strips, :once).replace("\n", "").size
+  expect parse(text, max_expansion: added) == parse(in_full, max_expansion: 0)
+  if added > 0 {
+    limit = each(0, added / 2, added - 1)
+    expect parse(text, limit) fails ParseError { problem: :too_many_repeats(limit), .. }
+  }
+}
