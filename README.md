@@ -117,7 +117,7 @@ The proofs share the code's idea of which words are names and which size a word 
 
 - Which characters a name may have, and a size's number and unit. That a size reads back is tried on generated floats, with every unit.
 - Which error is reported when a text has several, and the position and wording of each error that isn't about a shape. tests/plain.tests is a slow, separate parser, and `parse` is compared with it on about 20,000 short texts and on generated ones.
-- Just when repeats go over `max_expansion`.
-- Reading the words of a placement, and which error a refused one gets. Each form with `from` or `to` is tried on generated grids.
+- That repeats are refused just when they go over `max_expansion`. It's tried on generated drawings, against their size when they're written out.
+- Reading the words of a placement, and which error a refused one gets. Each form with `from` or `to` is tried on generated grids, and every run of up to five words from a small vocabulary is compared with the table above.
 - The order of `areas` and `nested`, that `line_names` lists each name once and in its order, and how `draw` lines up its columns.
 - Speed, on drawings with millions of cells that are accepted or refused (test/large.stet).
