@@ -113,9 +113,9 @@ The claims on `parse` are in gridareas.stet, and src/meaning.stet defines their 
 
 ## What's only tested
 
-The proofs share the code's idea of which words are names and which size a word stands for. They show that a name can't be taken for anything else, and that a size is finite and has no minus sign.
+The proofs share the code's idea of which words are names and sizes. They show that a name can't be taken for anything else, and that a size is its whole word's number and unit, is finite and has no minus sign.
 
-- Which characters a name may have, and a size's number and unit. That a size reads back is tried on generated floats, with every unit.
+- Which characters a name may have, how each unit is spelled, and that each way to write a size is accepted. That a size reads back is tried on generated floats, with every unit.
 - Which error is reported when a text has several, and the position and wording of each error that isn't about a shape. tests/plain.tests is a slow, separate parser, and `parse` is compared with it on about 20,000 short texts and on generated ones.
 - That repeats are refused just when they go over `max_expansion`. It's tried on generated drawings, against their size when they're written out.
 - Reading the words of a placement, and which error a refused one gets. Each form with `from` or `to` is tried on generated grids, and every run of up to five words from a small vocabulary is compared with the table above.

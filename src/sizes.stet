@@ -52,6 +52,12 @@ pub fn parse_size(word: Str) -> TrackSize? {
   claim never panics
   claim if result is some(size) { size.can_be_written() }
 
+  // The whole word is read: it's "auto", or the number and then the unit.
+  claim (result is some(:auto)) == (word == "auto")
+  claim if result is some(:amount(number, unit)) {
+    word.strip_suffix(unit.symbol)?.to_float() is some(written) and identical(written, number)
+  }
+
   if word == "auto" { return :auto }
   if not looks_like_size(word) { return none }
   digits = word.trim_chars(unit_characters)

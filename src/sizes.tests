@@ -8,6 +8,12 @@ expect parse_size("1em") == :amount(1.0, :em)
 expect parse_size("1e3em") == :amount(1000.0, :em)
 expect parse_size("0") == :amount(0.0, :plain)
 
+test "each way to write a number goes with each unit" {
+  unit = each(Unit.all)
+  digits = each("250", "0250", "250.", "250.00", "2.5e2", ".25E+3", "25{"0".repeat(400)}e-399")
+  expect parse_size("{digits}{unit.symbol}") == :amount(250.0, unit)
+}
+
 test "what isn't a size is refused" {
   word =
     each("", "px", ".", "-1px", "+1px", "1rf", "1PX", "1.2.3px", "1,5fr", "1e999px", "inf", "1e")
