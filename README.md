@@ -38,7 +38,7 @@ Each line is a row, and spaces or tabs separate its cells. A line ends at LF, CR
 
 | Write | For |
 |-|-|
-| `head`, `front-end`, `图表` | A cell of that area. A name has letters, digits, `_` and `-`, and begins with a letter or `_`. `auto` is a size, and can't be a name. |
+| `head`, `front-end`, `图表` | A cell of that area. A name has letters, combining marks, digits, `_` and `-`, and begins with a letter or `_`. `auto` is a size, and can't be a name. |
 | `.` or `....` | One empty cell |
 | `200px 1fr` on a line of their own | The columns' sizes, one for each, above or below the rows |
 | `60px head head` or `head head 60px` | A row's size. Any size that's left out is `auto`. |

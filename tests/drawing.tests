@@ -26,6 +26,12 @@ test "a very long name doesn't pad the other rows" {
   expect parse("{name} a\nb c").draw() == "{name}  a\nb  c\n"
 }
 
+test "a column is widened for a word of up to 40 characters" {
+  (width, gap) = each((40, 41), (41, 2))
+  name = "n".repeat(width)
+  expect parse("{name} a\nb c").draw() == "{name}  a\nb{" ".repeat(gap)}c\n"
+}
+
 test "odd drawings read back the same" {
   text = each(
     ".",

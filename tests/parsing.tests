@@ -119,3 +119,22 @@ test "a name has letters, digits, _ and -, and begins with a letter or _" {
     expect (word, names == [word]) == (word, is_name)
   }
 }
+
+// These are a letter, a digit, two combining marks, two symbols, punctuation and a space.
+test "outside ASCII, digits and combining marks may follow a name's first letter" {
+  (c, may_begin, may_follow) = each(
+    ('ß', true, true),
+    ('٣', false, true),
+    ('\u{301}', false, true),
+    ('\u{93e}', false, true),
+    ('│', false, false),
+    ('€', false, false),
+    ('，', false, false),
+    ('\u{3000}', false, false),
+  )
+
+  for (word, is_name) in [("{c}z", may_begin), ("a{c}z", may_follow)] {
+    names = parse(word).grid.areas.keys() catch _ { [] }
+    expect (word, names == [word]) == (word, is_name)
+  }
+}
