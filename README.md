@@ -84,7 +84,9 @@ If you give only one axis, the other covers the areas that you named, or the who
 | `grid.line(:column, "side-end")`, `grid.line_names(:row)` | A named line's number, or every line's names |
 | `grid.place(text)` | A `Rect`. It fails with a `PlacementError`. |
 
-So that a slip such as `a*99999999999` can't use up your memory, repeat counts may add at most 10,000,000 bytes, measured as if they were written out. A drawing at that limit takes a few hundred megabytes to parse and draw, so for strangers' drawings pass a lower one, as in `parse(text, max_expansion: 10_000)`. There's no limit on the text itself, or on how deep it nests.
+So that a slip such as `a*99999999999` can't use up your memory, repeat counts may add at most 10,000,000 bytes, measured as if they were written out. A drawing at that limit can take 600 MB to parse and draw, so for strangers' drawings pass a lower one, as in `parse(text, max_expansion: 10_000)`. There's no limit on the text itself, or on how deep it nests. A text can take about 200 times its own size in memory, so limit that too.
+
+`name_at` may look at every area, so to paint a grid with thousands of them, loop over `areas` and `empty_cells` instead.
 
 ## What's proved
 
