@@ -95,9 +95,7 @@ fn aligned(table: [List<Text>], indent: Str) -> Text {
   }
 
   var widths = List<Int>()
-  for index, words in table {
-    invariant every done in table[..index] { done.size <= widths.size }
-
+  for words in table {
     widths.grow_to(words.size, 0)
     for at, word in words {
       width = unicode.display_width(word)

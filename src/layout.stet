@@ -36,6 +36,8 @@ pub fn Layout.draw(self) -> Text {
   spec var paths: [Text] = []
   for path, grid in @nested {
     invariant every each, _ in @nested { paths.has(each) != _rest.has(each) }
+
+    // The text so far has the outermost grid, and a section for each path that's done.
     invariant if @sizes_read_back() { @is_written_in(word_table(text), paths) }
 
     inner = draw_grid(grid, "  ")

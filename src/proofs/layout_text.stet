@@ -144,7 +144,6 @@ proof fn one_grid(lines: [Words], a: Grid, b: Grid) {
   claim a == b
 
   same_areas(lines, a, b)
-  prove a.column_sizes.size == b.column_sizes.size
   one_order(a.empty_cells, b.empty_cells)
 }
 

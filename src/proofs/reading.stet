@@ -86,6 +86,7 @@ proof fn errors_stay_true(lines: [Words], count: Int) {
   rows = row_lines(above).size
   prove identical(row_lines(lines), row_lines(above) + row_lines(lines[count..]))
 
+  // The lines above give the same words as the whole drawing, as far down as they go.
   prove every cell: Cell {
     word_at(above, cell) == if cell.row <= rows { word_at(lines, cell) } else { none }
   }

@@ -74,8 +74,6 @@ proof fn ruler_reads_back(line: Words, sizes: [TrackSize]) {
   claim is_bare(line) and is_good_line(line) and is_ruler(line) and gives_sizes(line, sizes)
 
   prove every at, word in line { is_size_word(word, sizes[at]) }
-
-  nothing_repeats(line)
 }
 
 proof fn row_reads_back(line: Words, grid: Grid, index: Int) {
@@ -118,8 +116,6 @@ proof fn size_reads_back(word: Word, size: TrackSize) {
   require is_size(size, word.text)
 
   claim is_size_word(word, size)
-
-  prove stem(word) == word.text
 }
 
 proof fn cell_reads_back(word: Word, name: Str?) {

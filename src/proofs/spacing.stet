@@ -68,8 +68,6 @@ proof fn lines_stay_apart(a: [u8], b: [u8]) {
 
   if a.find_where(is_line_end) is some(end) {
     next = if a[end..] is ['\r', '\n', ..] { end + 2 } else { end + 1 }
-    prove (a + b).find_where(is_line_end) == end
-    prove (a + b)[next..] == a[next..] + b
     lines_stay_apart(a[next..], b)
   }
 }
