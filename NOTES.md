@@ -1,22 +1,22 @@
 # Notes
 
 ## Open questions
-- **Which way does `from side-end span 2` run?** SPEC.md gives it no axis, and `side-end` names both a row line and a column line. Here it runs across the columns, in the rows of `side`. `rows from side-end span 2` runs down.
-- **May a placement reach past the grid?** CSS would add tracks. Here it's refused, since those tracks would have no sizes. So `from side-end span 2` needs two columns after `side`.
-- **Which of several errors is first?** SPEC.md doesn't say. Here it's the one on the first line that's wrong, as the other rules below spell out.
-- **Should names that look alike be one name?** Here they're compared exactly. So `é` in its two encodings, or `a` with and without an invisible mark such as U+FE0F, makes two areas with no error. The alternative is to normalize names, or to refuse such a pair.
-- **Should a name allow joiners and middle dots?** Here U+200C, U+200D, `·` and `・` are refused, which rules out some ordinary Persian, Sinhala, Catalan and Japanese words. Allowing the joiners would add more names that look alike.
+- **What is a `%` when the gaps alone don't fit?** The ticket takes it of what the gaps leave. Here that's 0, and never negative, so the error says that the drawing needs its gaps and its other sizes.
+- **Is `minmax(1px,1fr)*0` a bad size?** The ticket calls any other word that begins `minmax(` one. Here a good size with a bad count is a bad count, as `1fr*0` is, and a line's first word that ends in `:` is still a heading.
 
 ## Rules that must always hold
 1. Every name fills one solid rectangle, and its area is exactly the cells where I wrote it.
 2. If my drawing is refused for its shape, a name in it really isn't a rectangle, and the error points to a cell that breaks it.
 3. Areas and empty cells cover the grid exactly once.
-4. If I draw a layout out as text and parse it again, I get the same areas and sizes.
+4. If I draw a layout out as text and parse it again, I get the same areas and sizes, floors included.
 5. A placement lands on the lines that I named, and never outside the grid.
-6. No drawing or placement crashes or hangs my program. I get a result, or an error that says what's wrong.
+6. No drawing, placement or measurement crashes or hangs my program. I get a result, or an error that says what's wrong.
+7. Boxes tile their drawing. None leaves the box that holds it, no two areas of one drawing overlap, and neighboring tracks are exactly one gap apart. With a share above 0, the tracks and gaps fill that axis to the last pixel.
+8. A fixed size of whole pixels gets exactly that many, and a floor of whole pixels at least that many.
 
 ## Other rules
-- Names are compared exactly. Case matters, and so does how an accented letter is encoded.
+- Names are compared exactly. Case matters, and so does how an accented letter is encoded, or an invisible mark such as U+FE0F.
+- A name can't have a joiner (U+200C, U+200D) or a middle dot (`·`, `・`).
 - A name may end in `-start` or `-end`. After `from` or `to` a word is always a line, and anywhere else it's an area, so the two can't be confused.
 - A nested drawing has its own tracks, and doesn't share its parent's. A placement can name only the areas of the grid that it's resolved on.
 - Nested drawings may come in any order, and an area holds at most one.
@@ -26,3 +26,9 @@
 - A name's rectangle is taken from its first cell in reading order, so if that cell is the mistake, the error points to a later one, and gives both. If a line further down can't be read, the rectangle stops above it.
 - A size's number is kept as the nearest 64-bit float, so `1.50fr` is drawn as `1.5fr`.
 - `draw` leaves an edge bare if all of its sizes are `auto`, and doesn't widen a column for a word that's over 40 characters wide.
+- A word that begins `minmax(` and isn't a floor is a bad size even in the middle of a row, where `3d` is a bad name.
+- A number is measured as the decimal that `draw` writes for it, so `2.54cm` is exactly an inch, and `0.1px*5` ends on exactly half a pixel.
+- Of several settings that are out of range, the first is reported: width, height, column gap, row gap, font size, pixels per inch. They're checked before any drawing.
+- The length that a drawing needs is too large to count if it's over 2^63 - 1 pixels.
+- Fixed sizes and floors that are less than half a pixel too long still fit. The shares then get just their floors.
+- A placement inside a path with no drawing is refused for its path, whatever its words. The empty path has no drawing.
