@@ -46,7 +46,7 @@ Each line is a row, and spaces or tabs separate its cells. A line ends at LF, CR
 | `1fr*3 side main` | That row, three times |
 | `main:` on a line of its own | The drawing inside `main`, which runs to the next heading. It has its own names, sizes and lines. `main.chart:` goes a level deeper. |
 
-A size is `auto`, or a number from 0 up, alone or with one of `fr % px pt mm cm in em rem ch vw vh`.
+A size is `auto`, or a number from 0 up, alone or with one of `fr % px pt mm cm in em rem ch vw vh`. It may also be a share with a floor, as in `minmax(150px,1fr)`, which is one word with a fixed size first and an `fr` second.
 
 Every name has to fill one solid rectangle. If one doesn't, as in `head head` above `head main`, the error points to a cell that breaks it:
 
@@ -80,7 +80,7 @@ If you give only one axis, the other covers the areas that you named, or the who
 | `layout.draw()`, `grid.draw()` | Text that parses to an equal value. Comments are gone, and repeats are written out. |
 | `grid.areas` | Each name's `Rect`, in reading order. Its `rows` and `columns` are each a `Span`, with the lines `start` and `end`, and `last()` and `count()`. |
 | `grid.empty_cells`, `grid.name_at(cell)` | Each `Cell` that has no name, or one cell's name |
-| `grid.row_sizes`, `grid.column_sizes`, `grid.count(:row)` | Each track's size, such as `:auto` or `:amount(1.5, :fr)`, or how many there are |
+| `grid.row_sizes`, `grid.column_sizes`, `grid.count(:row)` | Each track's size, such as `:auto`, `:amount(1.5, :fr)` or `:minmax(150.0, :px, 1.0)`, or how many there are |
 | `grid.line(:column, "side-end")`, `grid.line_names(:row)` | A named line's number, or every line's names |
 | `grid.place(text)` | A `Rect`. It fails with a `PlacementError`. |
 

@@ -18,7 +18,9 @@ pub spec fn copies(word: Word) -> Int {
 }
 
 pub spec fn is_meant_as_size(word: Word) -> Bool {
-  stem(word) == "auto" or stem(word).bytes is ['0'..='9', ..] | ['.', '0'..='9', ..]
+  stem(word) == "auto"
+    or stem(word).bytes is ['0'..='9', ..] | ['.', '0'..='9', ..]
+    or stem(word).starts_with("minmax(")
 }
 
 pub spec fn name_of(word: Word) -> Str? {

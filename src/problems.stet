@@ -1,5 +1,6 @@
 // Why a drawing is refused, and where.
 import ./shapes { Flaw }
+import ./sizes { looks_like_minmax }
 import ./words { Word, quoted }
 
 // The line and the column are in the text, and not in the grid. Both count from 1, and the column
@@ -36,6 +37,8 @@ Problem is Shown {
     match self {
       :no_rows => "a drawing needs at least one row of cells"
       :bad_name(word) => "{quoted(word)} isn't a name, a size or dots"
+      :bad_size(word) if looks_like_minmax(word) =>
+        "{quoted(word)} isn't a fixed size and then an fr, in one word such as minmax(150px,1fr)"
       :bad_size(word) => "{quoted(word)} isn't a size, such as auto, 1fr, 200px or 25%"
       :bad_count(word) => "{quoted(word)} isn't a word with a count of 1 or more, such as head*3"
       :too_many_repeats(limit) =>

@@ -12,7 +12,7 @@ import ./meaning {
 import ./problems { Mismatch, ParseError, error_at }
 import ./repeats { Budget, Run, find_run, read_run }
 import ./shapes { Flaw, Picture, a_flaw_is_real }
-import ./sizes { TrackSize, looks_like_size, parse_size }
+import ./sizes { TrackSize, looks_like_minmax, looks_like_size, parse_size }
 import ./words { Word, Words, is_area_name, is_dots, is_name }
 
 // A line of cells, which stands for `count` rows. `runs` leaves out the row's size.
@@ -234,6 +234,7 @@ fn read_cell(word: Word) -> Str? fails ParseError {
 
   if is_dots(word.text) { return none }
   if parse_size(word.text) is not none { fail error_at(word, :misplaced_size(word.text)) }
+  if looks_like_minmax(word.text) { fail error_at(word, :bad_size(word.text)) }
   if not is_name(word.text) { fail error_at(word, :bad_name(word.text)) }
   word.text
 }

@@ -1,6 +1,7 @@
 // Repeat counts, as in "head*3", and the limit on what they may add.
 import ./meaning { copies, is_good_word, stem }
 import ./problems { ParseError, error_at }
+import ./sizes { looks_like_minmax, parse_size }
 import ./words { Word }
 
 // A word without its count, and how many times it stands.
@@ -21,6 +22,11 @@ pub fn read_run(word: Word) -> Run fails ParseError {
   digits = suffix else return Run { word, count: 1 }
   if digits.parse_size_clamped(10) is some(count) and count >= 1 and not text.is_empty() {
     return Run { word: Word { ..word, text }, count }
+  }
+
+  // In "minmax(2*8px,1fr)", the star isn't meant to begin a count.
+  if looks_like_minmax(text) and parse_size(text) is none {
+    fail error_at(word, :bad_size(word.text))
   }
 
   fail error_at(word, :bad_count(word.text))

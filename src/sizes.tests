@@ -7,6 +7,8 @@ expect parse_size("2rem") == :amount(2.0, :rem)
 expect parse_size("1em") == :amount(1.0, :em)
 expect parse_size("1e3em") == :amount(1000.0, :em)
 expect parse_size("0") == :amount(0.0, :plain)
+expect parse_size("minmax(150px,1fr)") == :minmax(150.0, :px, 1.0)
+expect parse_size("minmax(0,.5fr)") == :minmax(0.0, :plain, 0.5)
 
 test "each way to write a number goes with each unit" {
   unit = each(Unit.all)
@@ -24,4 +26,10 @@ test "a size reads back exactly as it's written" (number: F64, unit: Unit) {
   if not number.is_finite() { return }  // No drawing can give one.
   size = TrackSize.amount(number.abs(), unit)
   expect parse_size(size.word()) == size and size.word() == "{size}"
+}
+
+test "a floor reads back exactly as it's written" (floor: F64, unit: Unit, share: F64) {
+  if not floor.is_finite() or not share.is_finite() { return }  // No drawing can give one.
+  size = TrackSize.minmax(floor.abs(), unit, share.abs())
+  expect parse_size(size.word()) == if unit == :fr { none } else { size }
 }

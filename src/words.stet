@@ -154,16 +154,16 @@ spec fn is_at_its_column(line: [u8], word: Word) -> Bool {
 pub spec fn is_one_word(text: [u8]) -> Bool {
   text.size >= 1
     and not text.starts_with("\u{feff}")
-    and every byte in text { byte == '.' or not is_punctuation(byte) }
+    and every byte in text { byte is '.' | ',' | '(' or not is_punctuation(byte) }
 }
 
-// A word that can't be taken for a number, for dots or for a path of several parts.
+// A word that can't be taken for a number, a minmax, dots, a path of several parts or a list.
 pub spec fn is_plain_word(text: [u8]) -> Bool {
-  is_one_word(text) and text[0] is not '0'..='9' and not text.has('.')
+  is_one_word(text) and text[0] is not '0'..='9' and every byte in text { not is_punctuation(byte) }
 }
 
 spec fn is_punctuation(c: Int) -> Bool {
-  c is ' ' | '\t' | '\r' | '\n' | '#' | '*' | ':' | '.' | ','
+  c is ' ' | '\t' | '\r' | '\n' | '#' | '*' | ':' | '.' | ',' | '('
 }
 
 pub spec fn is_area_name(text: Str) -> Bool { is_name(text) and text != "auto" }

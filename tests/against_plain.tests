@@ -57,6 +57,9 @@ table Word  | text: Str {
   bad_count | "a*0"
   bad_sizes | "2fr*"
   no_word   | "*2"
+  floor     | "minmax(9px,1fr)"
+  bad_floor | "minmax(9px,"
+  starred   | "minmax(2*9px,1fr)"
 }
 
 test "every short line agrees with the plain version" {

@@ -1,7 +1,8 @@
 // A slow, plain reading of README.md and NOTES.md, which shares no code with the package. It lists
 // the mistakes that it can see, and then picks the first.
 //
-// It knows only short counts, a few letters, and sizes that are `auto` or a whole number of fr.
+// It knows only short counts, a few letters, and sizes that are `auto`, a whole number of fr, or a
+// minmax of whole numbers of px and fr.
 
 data Token { word: Text, line: Int, column: Int }
 
@@ -168,7 +169,8 @@ fn flaws(cells: [List<Token>]) -> List<Mistake> {
 
 fn fault(token: Token, may_be_size: Bool) -> Text? {
   word = stem(token)
-  is_good_size = word == "auto" or word.strip_suffix("fr")?.to_u64() is not none
+  is_good_size = word == "auto" or word.strip_suffix("fr")?.to_u64() is not none or is_floor(word)
+  if word.starts_with("minmax(") and not is_good_size { return "bad_size" }
   if word.is_empty() or count(token) < 1 { return "bad_count" }
   if may_be_size {
     return if is_good_size { none } else { "bad_size" }
@@ -191,7 +193,15 @@ fn name_in(token: Token) -> Text? {
 }
 
 fn is_size(token: Token) -> Bool {
-  stem(token) == "auto" or stem(token).get(0) is some('0'..='9')
+  stem(token) == "auto"
+    or stem(token).get(0) is some('0'..='9')
+    or token.word.starts_with("minmax(")
+}
+
+fn is_floor(word: Str) -> Bool {
+  inner = word.strip_prefix("minmax(")?.strip_suffix("fr)") else return false
+  numbers = inner.split_text("px,").list()
+  numbers.size == 2 and numbers.all(number => number.to_u64() is not none)
 }
 
 fn is_name(word: Str) -> Bool {

@@ -43,7 +43,8 @@ fn Name.text(self) -> Text {
 
 type Small = Int where 1 <= it <= 6
 type Amount = F64 where 0.0 < it < F64.infinity()
-type Track = auto | zero(Unit) | amount(Amount, Unit)
+type FixedUnit = Unit where it != :fr
+type Track = auto | zero(Unit) | amount(Amount, Unit) | minmax(Amount?, FixedUnit, Amount?)
 type Tracks = List<Track> where 1 <= it.size <= 6
 
 fn sizes_of(tracks: [Track]) -> List<TrackSize> {
@@ -51,6 +52,7 @@ fn sizes_of(tracks: [Track]) -> List<TrackSize> {
     :auto => TrackSize.auto
     :zero(unit) => TrackSize.amount(0.0, unit)
     :amount(number, unit) => TrackSize.amount(number, unit)
+    :minmax(floor, unit, share) => TrackSize.minmax(floor else 0.0, unit, share else 0.0)
   })
 }
 
