@@ -47,11 +47,24 @@ fn ticks_in(unit: Unit, room: Pixels, settings: Settings) -> UnitLength {
 // Rounds to the nearest pixel, halves up.
 pub fn rounded(length: Ticks) -> i128 { (length + ticks_per_pixel / 2) / ticks_per_pixel }
 
+// A weight times a drawing's length has to fit in an i128.
+pub type Weight = i128 where 0 <= it < 100_000_000_000_000_000_000
+
+// Returns integers in the same proportions as some numbers of fr. The largest has 20 digits, and
+// the digits of the others that lie beyond those are too small to move an edge.
+pub fn weights_of(shares: [F64]) -> List<Weight> {
+  decimals = shares.map(share => decimal_of(share).padded())
+  top = decimals.max_by(decimal => decimal.exponent) else return []
+  decimals.map(each => without_digits(i128(each.digits) * 1000, top.exponent - each.exponent))
+}
+
 // A number as it's drawn: 0.1 is one tenth, and not the float that's nearest to it.
 data Decimal { digits: Digits, exponent: Exponent }
 
 type Digits = Int where 0 <= it < 100_000_000_000_000_000
-type Exponent = Int where -400 <= it <= 400
+type Exponent = Int where lowest_exponent <= it <= 400
+
+const lowest_exponent = -500
 
 fn decimal_of(number: F64) -> Decimal {
   if number == 0.0 { return Decimal { digits: 0, exponent: 0 } }
@@ -60,6 +73,17 @@ fn decimal_of(number: F64) -> Decimal {
   }
 
   panic("a size's number is finite, and has no minus sign")
+}
+
+// Writes the number with 17 digits, so that a larger number never has a lower exponent.
+fn Decimal.padded(self) -> Decimal {
+  if @digits == 0 { return Decimal { digits: 0, exponent: lowest_exponent } }
+  var digits = @digits, exponent = @exponent
+  for _ in 0..16 {
+    if digits < 10_000_000_000_000_000 { (digits, exponent) = (digits * 10, exponent - 1) }
+  }
+
+  Decimal { digits, exponent }
 }
 
 type Power = i128 where it >= 1

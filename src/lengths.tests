@@ -51,6 +51,14 @@ expect length_of("1e308em", Settings { ..screen, font_size: 0 }) == 0
 expect rounded(length_of(each("0.5px", "0.12pt", "1.4999999999999998px"))) == 1
 expect rounded(length_of("0.49999999999999994px")) == 0
 
+test "weights keep the proportions of shares of any size" {
+  shares = each([0.1, 0.0, 0.3], [1e-323, 0.0, 3e-323], [5e307, 0.0, 1.5e308])
+  [small, nothing, large] = weights_of(shares) else panic("each share has a weight")
+  expect small > 0 and nothing == 0 and large == 3 * small
+}
+
+expect weights_of([1e-300, 1e300]) == [0, 10_000_000_000_000_000_000]
+
 test "the table has each power of ten" {
   at = each(0..39)
   expect "{powers_of_ten[at]}" == "1{"0".repeat(at)}"
