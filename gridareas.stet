@@ -1,4 +1,5 @@
-// Parses a layout drawn as rows of names into rectangular areas and named grid lines.
+// Parses a layout drawn as rows of names into rectangular areas and named grid lines, and
+// measures it into boxes of pixels.
 
 pub module
 
@@ -9,8 +10,10 @@ import ./src/geometry
 import ./src/grid
 import ./src/layout
 import ./src/meaning
+import ./src/measuring
 import ./src/placement
 import ./src/problems
+import ./src/settings
 import ./src/shapes
 import ./src/sizes
 import ./src/words
@@ -26,12 +29,18 @@ pub type Rect = geometry.Rect
 pub type Unit = sizes.Unit
 pub type TrackSize = sizes.TrackSize
 
+pub type Measurement = measuring.Measurement
+pub type PixelBox = measuring.PixelBox
+
 pub type ParseError = problems.ParseError
 pub type Problem = problems.Problem
 pub type Mismatch = problems.Mismatch
 pub type Flaw = shapes.Flaw
 pub type FlawKind = shapes.FlawKind
 pub type PlacementError = placement.PlacementError
+pub type MeasureError = measuring.MeasureError
+pub type Setting = settings.Setting
+pub type Shortage = measuring.Shortage
 
 pub const default_max_expansion: Size = 10_000_000
 

@@ -8,11 +8,13 @@ import ./meaning {
   copies, draws, fills, is_fair, is_over_limit, is_true_of, is_true_of_a_drawing, is_well_formed,
   lays_out, lines_from, path_of, spells, writes,
 }
+import ./measuring { MeasureError, Measurement, checked, measure_layout }
 import ./problems { ParseError, error_at }
 import ./proofs/round_trip { table_draws_its_grid, table_in }
 import ./proofs/spacing { is_unbroken, is_whole_lines, word_table }
 import ./reading { read_grid }
 import ./repeats { Budget }
+import ./settings { Settings }
 import ./words { Word, Words, is_name, is_one_word, lines_in, lines_of_words, unmarked, words_in }
 
 // `grid` is the outermost drawing. `nested` has all of the others, in the order they were written,
@@ -48,6 +50,28 @@ pub fn Layout.draw(self) -> Text {
 
   proof if @sizes_read_back() { text_is_complete(self, text, paths) }
   text
+}
+
+// Measures the layout into boxes of whole pixels. Each argument has to be from 0 to 1,000,000.
+pub fn Layout.measure(
+  self,
+  width: Int,
+  height: Int,
+  column_gap: Int = 0,
+  row_gap: Int = 0,
+  font_size: Int = 16,
+  pixels_per_inch: Int = 96,
+) -> Measurement fails MeasureError {
+  settings = Settings {
+    width: checked(:width, width),
+    height: checked(:height, height),
+    column_gap: checked(:column_gap, column_gap),
+    row_gap: checked(:row_gap, row_gap),
+    font_size: checked(:font_size, font_size),
+    pixels_per_inch: checked(:pixels_per_inch, pixels_per_inch),
+  }
+
+  measure_layout(self, settings)
 }
 
 // Fails at the first line that's wrong.

@@ -12,3 +12,12 @@ pub data Settings {
   font_size: Pixels,
   pixels_per_inch: Pixels,
 }
+
+pub table Setting | label: Str {
+  width           | "the width"
+  height          | "the height"
+  column_gap      | "the column gap"
+  row_gap         | "the row gap"
+  font_size       | "the font size"
+  pixels_per_inch | "the number of pixels per inch"
+}
