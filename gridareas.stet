@@ -41,6 +41,7 @@ pub type PlacementError = placement.PlacementError
 pub type MeasureError = measuring.MeasureError
 pub type Setting = settings.Setting
 pub type Shortage = measuring.Shortage
+pub type NoDrawing = measuring.NoDrawing
 
 pub const default_max_expansion: Size = 10_000_000
 

@@ -33,6 +33,12 @@ MeasureError is Shown {
   }
 }
 
+pub data NoDrawing { path: Text }
+
+NoDrawing is Shown {
+  fn text(self) -> Text { "there's no drawing inside {quoted(@path)}" }
+}
+
 pub fn checked(setting: Setting, value: Int) -> Pixels fails MeasureError {
   Pixels.of(value) else fail :out_of_range(setting, value)
 }
@@ -63,26 +69,62 @@ fn Frame.box_of(self, rect: Rect) -> PixelBox {
   }
 }
 
-pub type Measurement { outermost: Frame }
+fn Frame.area_box(self, name: Str) -> PixelBox? { @box_of(try @grid.areas.get(name)) }
+
+fn Frame.place(self, placement: Str) -> PixelBox fails PlacementError {
+  @box_of(@grid.place(placement))
+}
+
+// `nested` has each drawing under its area's path, after the drawing that holds it. An area's own
+// path isn't stored, since deep in a layout it would repeat a long one for every area.
+pub type Measurement { outermost: Frame, nested: Map<Text, Frame> }
 
 pub fn measure_layout(layout: Layout, settings: Settings) -> Measurement fails MeasureError {
   whole = PixelBox { x: 0, y: 0, width: settings.width, height: settings.height }
-  Measurement { outermost: frame_of(layout.grid, none, whole, settings) }
+  outermost = frame_of(layout.grid, none, whole, settings)
+  var measured = Measurement { outermost, nested: Map() }
+  for path in paths_by_depth(layout) {
+    box = measured.box(path) else panic("the drawing that holds an area is measured first")
+    measured.nested[path] = frame_of(layout.nested[path], path, box, settings)
+  }
+
+  measured
 }
 
-// Returns the box of the area at this path, or none if there's no such area.
+// Paths of the same depth stay in the order that they were written.
+fn paths_by_depth(layout: Layout) -> List<Text> {
+  var paths = layout.nested.keys()
+  paths.sort_by_int(path => path.count("."))
+  paths
+}
+
+// Returns the box of the area at this path, such as "main.chart", or none if there's no such area.
 pub fn Measurement.box(self, path: Str) -> PixelBox? {
-  @outermost.box_of(try @outermost.grid.areas.get(path))
+  (parent, last) = path.cut_last('.')
+  name = last else return @outermost.area_box(path)
+  (try @nested.get(parent)).area_box(name)
 }
 
-// Returns every area's box by its path.
+// Returns every area's box by its path. The least deeply nested come first, then the drawings are
+// in the order that they were written, and each one's areas are in reading order.
 pub fn Measurement.boxes(self) -> Map<Text, PixelBox> {
   var boxes = Map<Text, PixelBox>()
   for name, rect in @outermost.grid.areas { boxes[name] = @outermost.box_of(rect) }
+  for path, frame in @nested {
+    for name, rect in frame.grid.areas { boxes["{path}.{name}"] = frame.box_of(rect) }
+  }
+
   boxes
 }
 
 // Returns the box of a placement on the outermost drawing.
 pub fn Measurement.place(self, placement: Str) -> PixelBox fails PlacementError {
-  @outermost.box_of(@outermost.grid.place(placement))
+  @outermost.place(placement)
+}
+
+// Returns the box of a placement on the drawing inside the area at this path.
+pub fn Measurement.place_inside(self, path: Str, placement: Str) -> PixelBox
+    fails NoDrawing | PlacementError {
+  frame = @nested.get(path) else fail NoDrawing { path }
+  frame.place(placement)
 }

@@ -1,4 +1,4 @@
-import gridareas { Measurement, Setting, Shortage, parse }
+import gridareas { Measurement, NoDrawing, Setting, Shortage, parse }
 
 fn xs(measured: Measurement) -> List<Int> { measured.boxes().map((_, box) => box.x) }
 
@@ -19,6 +19,9 @@ const page = """
   60px  head*3
   1fr   side   main main
   40px  .      foot foot
+
+  main:
+    chart legend
   """
 
 test "a page is measured into boxes, which include the gaps that they span" {
@@ -28,6 +31,8 @@ test "a page is measured into boxes, which include the gaps that they span" {
     "side (0, 80, 200, 460)",
     "main (210, 80, 790, 460)",
     "foot (210, 560, 790, 40)",
+    "main.chart (210, 80, 390, 460)",
+    "main.legend (610, 80, 390, 460)",
   ]
 
   for path, box in measured.boxes() { expect measured.box(path) == box }
@@ -40,6 +45,44 @@ test "a placement has a box, or is refused as it is on the grid" {
   expect measured.place("from side-end span 2") == measured.box("main")
   expect measured.place("row 4") fails :outside(:row, 3)
   expect measured.place("chart") fails :unknown_area("chart")
+}
+
+test "a placement may be inside any area that has a drawing" {
+  measured = parse(page).measure(1000, 600, column_gap: 10, row_gap: 20)
+  expect "{measured.place_inside("main", "column -1")}" == "(610, 80, 390, 460)"
+  expect measured.place_inside("main", "row 2") fails :outside(:row, 1)
+  path = each("side", "main.chart", "chart", "")
+  message = "{measured.place_inside(path, each("row 1", "?"))}" catch NoDrawing(e) { "{e}" }
+  expect message == "there's no drawing inside '{path}'"
+}
+
+test "a nested drawing is measured in its area's box" {
+  text = "100px 1fr\nside main\nmain:\n300px 1fr\nchart legend"
+  expect refusal(text, 400, 100, gap: 10) == "the columns of 'main' need 310px, and have 290px"
+  expect listed(parse(text).measure(420, 100, column_gap: 10))[2..]
+    == ["main.chart (110, 0, 300, 100)", "main.legend (420, 0, 0, 100)"]
+}
+
+test "a percentage is of its own drawing, and vw and vh are of the whole" {
+  measured = parse("a b\nb.c:\n10% 10vw 10vh\nd e f\nb:\n. c").measure(400, 50)
+  expect listed(measured)[2..] == [
+    "b.c (300, 0, 100, 50)",
+    "b.c.d (300, 0, 10, 50)",
+    "b.c.e (310, 0, 40, 50)",
+    "b.c.f (350, 0, 5, 50)",
+  ]
+}
+
+test "of several that are too small, the shallowest is first, then the text's order, then columns" {
+  (text, first) = each(
+    ("a b\na.c:\n99\nd\na:\nc\nb:\n99 e", "the rows of 'b'"),
+    ("a b\nb:\n99 e\na:\n99\nc", "the rows of 'b'"),
+    ("a b\na:\nc\nb:\nc\nb.c:\n99 d\na.c:\n99 d", "the rows of 'b.c'"),
+    ("a\na:\n99\n99 b", "the columns of 'a'"),
+    ("99 a\na:\n99\nb", "the rows of the outermost drawing"),
+  )
+
+  expect refusal(text, 10, 10).cut_text(" need").0 == first
 }
 
 test "edges are rounded to the nearest pixel, halves up" {
