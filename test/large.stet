@@ -1,5 +1,6 @@
-// Parses and draws the largest drawings that the default max_expansion allows, and large ones that
-// are written in full. Any work that grew with the square of the input would never finish.
+// Parses, draws and measures the largest drawings that the default max_expansion allows, and large
+// ones that are written in full. Any work that grew with the square of the input would never
+// finish.
 import gridareas
 
 fn round_trip(title: Str, text: Str, areas: Int) {
@@ -36,8 +37,65 @@ fn refuse_large_ones() {
   refuse("a flaw in every drawing", "a\n{nested}a:\nb,", 3, "not_a_rectangle")
 }
 
+// The area at `path` should have this x and width, in a layout that's a million pixels wide.
+fn measure(title: Str, text: Str, path: Str, x: Int, width: Int) {
+  layout = gridareas.parse(text)
+  start = Clock.monotonic()
+  measured = layout.measure(1_000_000, 1_000_000)
+  Console.print("{title}: measured in {Clock.monotonic() - start}")
+  box = measured.box(path) else panic("{title}: the area has no box")
+  if box.x != x or box.width != width { panic("{title}: the box is {box}") }
+}
+
+// Returns a share and 20 floors. Each falls short only once the one after it has got its floor.
+fn floors_in_turn() -> Text {
+  var tracks = List<(F64, F64)>(), length = 1.0, weight = 1.0, per_fr = 1.5
+  for _ in 0..20 {
+    tracks.push((per_fr * 2.0 * weight, 2.0 * weight))
+    (length, weight) = (length + per_fr * 2.0 * weight, 3.0 * weight)
+    per_fr += (per_fr - length / weight) * 0.6
+  }
+
+  "1fr " + tracks.map(((floor, share)) => "minmax({floor / length * 1e6}px,{share}fr)").join(" ")
+}
+
+fn measure_large_ones() {
+  measure("five million shares", "a*4000000 b*1000000", "b", 800_000, 200_000)
+  measure("a million tenths", "0.1px*1000000\n.*999995 a*5", "a", 100_000, 0)
+
+  // The floors rise from 0 to 1.5 pixels. Those above sqrt(3) / 2 hold, and the rest get that.
+  floors = List.filled_by(1_000_000, at => "minmax({F64(at) * 1.5e-6}px,1fr)").join(" ")
+  measure("a million different floors", "{floors}\na*100000 .*900000", "a", 0, 86_603)
+
+  tiny = "1e-9fr ".repeat(1_000_000)
+  measure(
+    "a million shares, and 20 rounds",
+    "{tiny}{floors_in_turn()}\na*1000021",
+    "a",
+    0,
+    1_000_000,
+  )
+
+  var deep = "a\n", path = "a"
+  for _ in 0..5000 {
+    deep.add("{path}:\n1px 1fr\n. a\n")
+    path.add(".a")
+  }
+
+  measure("five thousand deep", deep, path, 5000, 995_000)
+
+  // Written out, these areas' paths would take 25 GB.
+  long = "n".repeat(100_000)
+  names = List.filled_by(250_000, at => "n{at}").join(" ")
+  measure("many areas under a long path", "{long}\n{long}:\n{names}", "{long}.n1", 4, 4)
+
+  nested = List.filled_by(250_000, at => "n{at}:\na b\n").join("")
+  measure("a drawing in every area", "{names}\n{nested}", "n1.b", 6, 2)
+}
+
 fn main() {
   refuse_large_ones()
+  measure_large_ones()
   round_trip("one row", "a*5000001", 1)
   round_trip("one empty column", "0*2500001 .", 0)
   round_trip("a square", "1fr*2234 a*2234", 1)

@@ -152,6 +152,16 @@ test "with numbers of any size, each edge is right to a thousandth of a pixel" (
   }
 }
 
+test "every short run of floors agrees with the plain version" {
+  words: List<Text> = ["1fr", "2.5px", "minmax(3px,1fr)", "minmax(5px,1fr)", "minmax(7px,3fr)"]
+  chosen = [each(0..5), each(0..5), each(0..5), each(0..5)].map(at => words[at])
+  layout = parse("{chosen.join(" ")}\na b c d")
+  for width in 10..24 {
+    given = Given { width, height: 1, gaps: (0, 0), font: 16, inch: 96 }
+    expect (chosen, width, outcome(layout, given)) == (chosen, width, plain_outcome(layout, given))
+  }
+}
+
 fn is_near(pixels: Int?, exact: Fraction) -> Bool {
   [-1, 1].any(side => exact.plus(ratio(side, 1000)).rounded() == pixels)
 }
