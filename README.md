@@ -1,6 +1,6 @@
 # gridareas
 
-A Stet package that parses a layout drawn as rows of names into rectangular areas and named grid lines. It gives you row and column numbers and track sizes, and leaves measuring and painting to you.
+A Stet package that parses a layout drawn as rows of names into rectangular areas and named grid lines. It gives you row and column numbers and track sizes, measures them into boxes of pixels, and leaves painting to you.
 
 Add it to a project with `stet add PATH/TO/THIS/FOLDER local/gridareas`.
 
@@ -27,6 +27,16 @@ fn main() {
   if layout.inside("main") is some(inner) {
     Console.print("{inner.place("legend")}")  // row 1, column 2
   }
+
+  measured = layout.measure(1000, 600, column_gap: 10, row_gap: 20)
+  for path, box in measured.boxes() { Console.print("{path}: {box}") }  // head: (0, 0, 1000, 60)
+
+  if measured.box("main.chart") is some(chart) {
+    Console.print("{chart.x} {chart.y} {chart.width} {chart.height}")  // 210 80 390 460
+  }
+
+  Console.print("{measured.place("row 3")}")  // (0, 560, 1000, 40)
+  Console.print("{measured.place_inside("main", "column -1")}")  // (610, 80, 390, 460)
 }
 ```
 
@@ -70,6 +80,28 @@ Rows, columns and lines count from 1, so column 1 lies between lines 1 and 2. A 
 
 If you give only one axis, the other covers the areas that you named, or the whole grid if you named none. A placement may overlap areas. It's refused if it reaches outside the grid, or doesn't end after it starts.
 
+## Measuring
+
+`layout.measure(width, height)` also takes a `column_gap` and a `row_gap` (0 by default), a `font_size` (16) and `pixels_per_inch` (96). Each is a whole number from 0 to 1,000,000. A box is in whole pixels from the outermost drawing's top left, and includes the gaps between the tracks that it spans.
+
+| Size | Its length |
+|-|-|
+| `200`, `200px` | That many pixels |
+| `1in`, `72pt`, `2.54cm`, `25.4mm` | An inch |
+| `1em`, `1rem`, `2ch` | The font size |
+| `1vw`, `1vh` | A hundredth of the width or height that you gave, at any depth |
+| `1%` | A hundredth of what the gaps leave of that drawing's own length |
+| `2fr`, `auto` | A share of what the gaps and fixed sizes leave, even if the shares total under 1. `auto` is `1fr`. |
+| `minmax(150px,1fr)` | A share, or its floor if the share falls short. The others then share the rest again, until none falls short. |
+
+One gap lies between neighboring tracks, even those of length 0, and none around the outside. If no share is above 0, the spare room stays at the right or bottom. Each track's edges are worked out to within a thousandth of a pixel, and then rounded to the nearest, halves up. A nested drawing is measured in its area's rounded box, with the same gaps.
+
+If a drawing's gaps, fixed sizes and floors, added up and rounded, exceed its length, the whole measurement is refused:
+
+    the columns of 'main' need 310px, and have 290px
+
+Of several, the error is for the least deeply nested, then the first in the text, and columns before rows.
+
 ## Calls
 
 | Call | What it gives |
@@ -83,10 +115,14 @@ If you give only one axis, the other covers the areas that you named, or the who
 | `grid.row_sizes`, `grid.column_sizes`, `grid.count(:row)` | Each track's size, such as `:auto`, `:amount(1.5, :fr)` or `:minmax(150.0, :px, 1.0)`, or how many there are |
 | `grid.line(:column, "side-end")`, `grid.line_names(:row)` | A named line's number, or every line's names |
 | `grid.place(text)` | A `Rect`. It fails with a `PlacementError`. |
+| `layout.measure(width, height)` | A `Measurement`. It fails with a `MeasureError`, which is `:out_of_range(setting, value)` or `:too_small(shortage)`. A `Shortage` has a `path` (none for the outermost drawing), an `axis`, and the lengths that it `has` and `needs` (none if that's too large to count). |
+| `measured.box("main.chart")` | That area's `PixelBox`, if there's such an area. It has an `x`, a `y`, a `width` and a `height`. |
+| `measured.boxes()` | Every area's box by its path. The least deeply nested come first, then drawings are in the text's order, and areas in reading order. |
+| `measured.place(text)`, `measured.place_inside("main", text)` | A placement's box, on the outermost drawing or a nested one. Both fail with a `PlacementError`, and the second with `NoDrawing` too. |
 
 So that a slip such as `a*99999999999` can't use up your memory, repeat counts may add at most 10,000,000 bytes, measured as if they were written out. A drawing at that limit can take 600 MB to parse and draw, so for strangers' drawings pass a lower one, as in `parse(text, max_expansion: 10_000)`. There's no limit on the text itself, or on how deep it nests. A text can take about 200 times its own size in memory, so limit that too.
 
-`name_at` may look at every area, so to paint a grid with thousands of them, loop over `areas` and `empty_cells` instead.
+`name_at` may look at every area, so to paint a grid with thousands of them, loop over `areas` and `empty_cells` instead. `boxes` writes out each area's whole path, so many areas under a very long one can take far more memory than their text. `measure`, `box` and `place_inside` don't.
 
 ## What's proved
 
@@ -122,4 +158,5 @@ The proofs share the code's idea of which words are names and sizes. They show t
 - That repeats are refused just when they go over `max_expansion`. It's tried on generated drawings, against their size when they're written out.
 - Reading the words of a placement, and which error a refused one gets. Each form with `from` or `to` is tried on generated grids, and every run of up to five words from a small vocabulary is compared with the table above.
 - The order of `areas` and `nested`, that `line_names` lists each name once and in its order, and how `draw` lines up its columns.
-- Speed, on drawings with millions of cells that are accepted or refused (test/large.stet).
+- Measuring. tests/plain_measuring.tests is a slow, separate version in exact fractions, which `measure` is compared with.
+- Speed, on drawings with millions of cells that are accepted, refused or measured, and on one that's 5,000 deep (test/large.stet).

@@ -1,5 +1,5 @@
-// A program that uses the package. It lays out a dashboard, places a dialog on it, and shows what a
-// mistake in a drawing looks like.
+// A program that uses the package. It lays out a dashboard, places a dialog on it, measures it,
+// and shows what a mistake in a drawing looks like.
 import gridareas { Grid }
 
 const dashboard = """
@@ -25,6 +25,10 @@ fn main() {
 
   dialog = layout.grid.place("from side-end span 2")
   Console.print("\nThe dialog goes at {dialog}.")
+
+  measured = layout.measure(1000, 600, column_gap: 10, row_gap: 20)
+  Console.print("\nAt 1000 by 600:")
+  for path, box in measured.boxes() { Console.print("  {path} is {box}") }
   Console.print("\nDrawn out again:\n{layout.draw()}")
 
   _ = gridareas.parse("head head\nhead main") catch e { Console.print("A mistake: {e}") }
