@@ -53,20 +53,29 @@ pub type Weight = i128 where 0 <= it < 100_000_000_000_000_000_000
 // Returns integers in the same proportions as some numbers of fr. The largest has 20 digits, and
 // the digits of the others that lie beyond those are too small to move an edge.
 pub fn weights_of(shares: [F64]) -> List<Weight> {
-  decimals = shares.map(share => decimal_of(share).padded())
+  claim result.size == shares.size
+  claim every at, share in shares {
+    if share == 0.0 { result[at] == 0 }
+  }
+
+  claim if shares.any(share => share > 0.0) { result.any(weight => weight > 0) }
+
+  decimals = shares.map(share => padded_decimal_of(share))
   top = decimals.max_by(decimal => decimal.exponent) else return []
   decimals.map(each => without_digits(i128(each.digits) * 1000, top.exponent - each.exponent))
 }
 
 // A number as it's drawn: 0.1 is one tenth, and not the float that's nearest to it.
-data Decimal { digits: Digits, exponent: Exponent }
+pub data Decimal { digits: Digits, exponent: Exponent }
 
 type Digits = Int where 0 <= it < 100_000_000_000_000_000
 type Exponent = Int where lowest_exponent <= it <= 400
 
 const lowest_exponent = -500
 
-fn decimal_of(number: F64) -> Decimal {
+pub fn decimal_of(number: F64) -> Decimal {
+  claim (result.digits == 0) == (number == 0.0) and result.exponent >= -400
+
   if number == 0.0 { return Decimal { digits: 0, exponent: 0 } }
   if number.decimal_digits() is some((digits, exponent)) and digits > 0 {
     return Decimal { digits, exponent }
@@ -76,10 +85,16 @@ fn decimal_of(number: F64) -> Decimal {
 }
 
 // Writes the number with 17 digits, so that a larger number never has a lower exponent.
-fn Decimal.padded(self) -> Decimal {
-  if @digits == 0 { return Decimal { digits: 0, exponent: lowest_exponent } }
-  var digits = @digits, exponent = @exponent
-  for _ in 0..16 {
+fn padded_decimal_of(number: F64) -> Decimal {
+  claim (result.digits == 0) == (number == 0.0)
+  claim (result.exponent == lowest_exponent) == (number == 0.0)
+
+  if number == 0.0 { return Decimal { digits: 0, exponent: lowest_exponent } }
+  decimal = decimal_of(number)
+  var digits = decimal.digits, exponent = decimal.exponent
+  for step in 0..16 {
+    invariant digits > 0 and decimal.exponent - step <= exponent <= decimal.exponent
+
     if digits < 10_000_000_000_000_000 { (digits, exponent) = (digits * 10, exponent - 1) }
   }
 
@@ -92,10 +107,19 @@ type Power = i128 where it >= 1
 const powers_of_ten: List<Power> = List.filled_by(39, power_of_ten)
 
 fn power_of_ten(exponent: Size) -> Power {
-  i128(10.pow(exponent / 3)) * 10.pow((exponent + 1) / 3) * 10.pow((exponent + 2) / 3)
+  var power: Power = 1
+  for _ in 0..exponent {
+    power = power.checked_mul(10) else panic("the power fits in an i128")
+  }
+
+  power
 }
 
 // Drops a number's last `count` digits.
 fn without_digits(number: i128, count: Size) -> i128 {
+  require number >= 0
+
+  claim 0 <= result <= number and (count > 0 or result == number)
+
   if powers_of_ten.get(count) is some(power) { number / power } else { 0 }
 }
