@@ -4,6 +4,7 @@ part proofs/layout, proofs/layout_text
 import ./drawing { draw_grid, is_table_of, ruler_height, sizes_read_back }
 import ./geometry { Cell, is_in_reading_order }
 import ./grid { Grid }
+import ./lengths
 import ./meaning {
   copies, draws, fills, is_fair, is_over_limit, is_true_of, is_true_of_a_drawing, is_well_formed,
   lays_out, lines_from, path_of, spells, writes,
@@ -62,6 +63,26 @@ pub fn Layout.measure(
   font_size: Int = 16,
   pixels_per_inch: Int = 96,
 ) -> Measurement fails MeasureError {
+  claim terminates
+  claim never panics except [lengths.decimal_of]
+
+  // Each drawing's tracks divide its box. See `Measurement.measures`.
+  claim if succeeds {
+    result.measures(self, Settings {
+      width,
+      height,
+      column_gap,
+      row_gap,
+      font_size,
+      pixels_per_inch,
+    })
+  }
+
+  // It's refused for a setting just if one is out of range.
+  spec given = [width, height, column_gap, row_gap, font_size, pixels_per_inch]
+
+  claim (fails :out_of_range(_, _)) == given.any(value => not 0 <= value <= 1_000_000)
+
   settings = Settings {
     width: checked(:width, width),
     height: checked(:height, height),

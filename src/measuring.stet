@@ -1,10 +1,12 @@
 // A layout's boxes, in pixels.
-import ./geometry { Axis, Rect }
-import ./grid { Grid }
+part proofs/measuring
+
+import ./geometry { Axis, Cell, Rect }
+import ./grid { Grid, is_within }
 import ./layout { Layout }
 import ./placement { PlacementError }
 import ./settings { Pixels, Setting, Settings, largest_setting }
-import ./tracks { Extent, measure_tracks }
+import ./tracks { Extent, are_in_line, divides, measure_tracks }
 import ./words { quoted }
 
 // `x` and `y` are from the top left of the outermost drawing.
@@ -45,8 +47,16 @@ pub fn checked(setting: Setting, value: Int) -> Pixels fails MeasureError {
 
 // One drawing, measured in the box that holds it.
 type Frame { grid: Grid, box: PixelBox, columns: List<Extent>, rows: List<Extent> }
+  claim is_in_range(@box)
+  claim @columns.size == @grid.column_sizes.size and are_in_order(@columns, @box.width)
+  claim @rows.size == @grid.row_sizes.size and are_in_order(@rows, @box.height)
 
 fn frame_of(grid: Grid, path: Str?, box: PixelBox, settings: Settings) -> Frame fails MeasureError {
+  proved require is_in_range(box)
+
+  claim if succeeds { result.measures(grid, box, settings) }
+  claim if fails error { error is :too_small(_) }
+
   columns = measure_tracks(grid.column_sizes, box.width, settings.column_gap, settings) catch e {
     fail :too_small(Shortage { path, axis: :column, has: box.width, needs: e.needs })
   }
@@ -59,6 +69,10 @@ fn frame_of(grid: Grid, path: Str?, box: PixelBox, settings: Settings) -> Frame 
 }
 
 fn Frame.box_of(self, rect: Rect) -> PixelBox {
+  proved require is_within(rect, @rows.size, @columns.size)
+
+  claim @box.holds(result) and @spans(rect, result)
+
   left = @columns[rect.columns.start - 1].start
   top = @rows[rect.rows.start - 1].start
   PixelBox {
@@ -80,10 +94,20 @@ fn Frame.place(self, placement: Str) -> PixelBox fails PlacementError {
 pub type Measurement { outermost: Frame, nested: Map<Text, Frame> }
 
 pub fn measure_layout(layout: Layout, settings: Settings) -> Measurement fails MeasureError {
+  claim if succeeds { result.measures(layout, settings) }
+  claim if fails error { error is :too_small(_) }
+
   whole = PixelBox { x: 0, y: 0, width: settings.width, height: settings.height }
   outermost = frame_of(layout.grid, none, whole, settings)
   var measured = Measurement { outermost, nested: Map() }
-  for path in paths_by_depth(layout) {
+  paths = paths_by_depth(layout)
+  for at, path in paths {
+    invariant measured.outermost.measures(layout.grid, whole, settings)
+    invariant every done in 0..at { measured.nested.has(paths[done]) }
+    invariant every done, _ in measured.nested { paths[..at].has(done) }
+    invariant measured.has_frames_of(layout, settings)
+
+    proof parent_is_earlier(layout, paths, at)
     box = measured.box(path) else panic("the drawing that holds an area is measured first")
     measured.nested[path] = frame_of(layout.nested[path], path, box, settings)
   }
@@ -93,10 +117,14 @@ pub fn measure_layout(layout: Layout, settings: Settings) -> Measurement fails M
 
 // Paths of the same depth stay in the order that they were written.
 fn paths_by_depth(layout: Layout) -> List<Text> {
+  claim is_by_depth(result, layout)
+
   var paths = layout.nested.keys()
-  paths.sort_by_int(path => path.count("."))
+  paths.sort_by_int(path => depth(path))
   paths
 }
+
+fn depth(path: Str) -> Int { path.bytes.count(byte => byte == '.') }
 
 // Returns the box of the area at this path, such as "main.chart", or none if there's no such area.
 pub fn Measurement.box(self, path: Str) -> PixelBox? {
@@ -127,4 +155,43 @@ pub fn Measurement.place_inside(self, path: Str, placement: Str) -> PixelBox
     fails NoDrawing | PlacementError {
   frame = @nested.get(path) else fail NoDrawing { path }
   frame.place(placement)
+}
+
+// The claims are written in these terms.
+
+// The outermost drawing divides the whole size, and each of the others divides its area's box.
+internal spec fn Measurement.measures(self, layout: Layout, settings: Settings) -> Bool {
+  whole = PixelBox { x: 0, y: 0, width: settings.width, height: settings.height }
+  @outermost.measures(layout.grid, whole, settings)
+    and (every path, _ in layout.nested { @nested.has(path) })
+    and @has_frames_of(layout, settings)
+}
+
+spec fn Measurement.has_frames_of(self, layout: Layout, settings: Settings) -> Bool {
+  every path, frame in @nested {
+    layout.nested.get(path) is some(grid)
+      and @box(path) is some(box)
+      and frame.measures(grid, box, settings)
+  }
+}
+
+spec fn Frame.measures(self, grid: Grid, box: PixelBox, settings: Settings) -> Bool {
+  identical(@grid, grid)
+    and @box == box
+    and divides(@columns, grid.column_sizes, box.width, settings.column_gap, settings)
+    and divides(@rows, grid.row_sizes, box.height, settings.row_gap, settings)
+}
+
+// The box runs from the start of the rectangle's first tracks to the end of its last.
+spec fn Frame.spans(self, rect: Rect, box: PixelBox) -> Bool {
+  is_within(rect, @rows.size, @columns.size)
+    and box.x == @box.x + @columns[rect.columns.start - 1].start
+    and box.y == @box.y + @rows[rect.rows.start - 1].start
+    and box.x + box.width == @box.x + @columns[rect.columns.end - 2].end
+    and box.y + box.height == @box.y + @rows[rect.rows.end - 2].end
+}
+
+spec fn PixelBox.holds(self, inner: PixelBox) -> Bool {
+  @x <= inner.x <= inner.x + inner.width <= @x + @width
+    and @y <= inner.y <= inner.y + inner.height <= @y + @height
 }

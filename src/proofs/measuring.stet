@@ -1,0 +1,43 @@
+// Lemmas and loop invariants for measuring.stet.
+part of measuring
+
+spec fn is_in_range(box: PixelBox) -> Bool {
+  PixelBox { x: 0, y: 0, width: largest_setting, height: largest_setting }.holds(box)
+}
+
+spec fn are_in_order(extents: [Extent], length: Int) -> Bool {
+  every later in 0..extents.size {
+    extents[later].end <= length
+      and every earlier in 0..later { extents[earlier].end <= extents[later].start }
+  }
+}
+
+// Each nested drawing's path is listed once, and after those that are less deep.
+spec fn is_by_depth(paths: [Text], layout: Layout) -> Bool {
+  (every path in paths { layout.nested.has(path) })
+    and (every path, _ in layout.nested { paths.has(path) })
+    and every later in 0..paths.size {
+      every earlier in 0..later {
+        paths[earlier] != paths[later] and depth(paths[earlier]) <= depth(paths[later])
+      }
+    }
+}
+
+proof fn parent_is_earlier(layout: Layout, paths: [Text], at: Int) {
+  require is_by_depth(paths, layout), 0 <= at < paths.size
+
+  spec cut = paths[at].cut_last('.')
+
+  claim if cut.1 is some(name) {
+    (any earlier in 0..at { paths[earlier] == cut.0 })
+      and layout.nested.get(cut.0) is some(grid)
+      and grid.areas.has(name)
+  } else {
+    layout.grid.areas.has(paths[at])
+  }
+
+  if cut.1 is some(name) {
+    prove paths[at].bytes == cut.0.bytes + ['.'] + name.bytes
+    prove depth(cut.0) < depth(paths[at])
+  }
+}
