@@ -126,7 +126,7 @@ So that a slip such as `a*99999999999` can't use up your memory, repeat counts m
 
 ## What's proved
 
-The claims on `parse` are in gridareas.stet, and src/meaning.stet defines their terms.
+The claims on `parse` are in gridareas.stet, and src/meaning.stet defines their terms. Those on `measure` are in src/layout.stet, src/measuring.stet and src/tracks.stet.
 
 **Parsing**
 - If a text is accepted, each name's area is exactly the cells where it's written, with repeats written out, and no name is left out. Each row and column has the size that's written for it. That goes for every nested drawing too, and there are no grids but those.
@@ -146,17 +146,25 @@ The claims on `parse` are in gridareas.stet, and src/meaning.stet defines their 
 - Every placement that's accepted is inside the grid.
 - Once its words have been read, a placement is accepted just if it fits, and lands on the lines that it asks for. An axis that it leaves out is the shortest span that holds the areas that it names, or the whole grid if it names none.
 
+**Measuring**
+- No area's box leaves the box that holds it, and no two areas of one drawing overlap. That's proved of `box`. That `boxes` lists the same ones is only tested.
+- Every drawing is measured, the outermost in the whole size and each other in its area's box. Its first track starts at its edge, and neighboring tracks are exactly one gap apart. With a share above 0, the last track ends on the far edge.
+- A fixed size of whole pixels gets exactly that many, and a floor of whole pixels at least that many. Turning a size's number and unit into pixels is only tested.
+- A placement on a drawing has a box just if its grid accepts it. The box runs from its first tracks to its last, inside that drawing's box.
+- A measurement is refused for a setting just if one is out of range. An axis is too small just if its gaps, fixed sizes and floors, added up and rounded, exceed its length. That the error names the right setting or drawing is only tested.
+
 **Crashes**
 - `parse`, `place` and a layout's `draw` always end, and never panic. No index or sum in the package can go wrong, and no rule is left to a check at run time. The proofs say nothing about time or memory.
+- `measure`, `box` and placing on a measurement always end too. They never panic, provided that the standard library gives a positive float's decimal digits, which is checked on every call.
 
 ## What's only tested
 
-The proofs share the code's idea of which words are names and sizes. They show that a name can't be taken for anything else, and that a size is its whole word's number and unit, is finite and has no minus sign.
+The proofs share the code's idea of which words are names and sizes. They show that a name can't be taken for anything else, and that a size is its whole word's number and unit, or two of those for a `minmax`, is finite and has no minus sign.
 
-- Which characters a name may have, how each unit is spelled, and that each way to write a size is accepted. That a size reads back is tried on generated floats, with every unit.
+- Which characters a name may have, how each unit is spelled, and that each way to write a size is accepted. That a size reads back is tried on generated floats, with every unit, and with floors.
 - Which error is reported when a text has several, and the position and wording of each error that isn't about a shape. tests/plain.tests is a slow, separate parser, and `parse` is compared with it on about 20,000 short texts and on generated ones.
 - That repeats are refused just when they go over `max_expansion`. It's tried on generated drawings, against their size when they're written out.
 - Reading the words of a placement, and which error a refused one gets. Each form with `from` or `to` is tried on generated grids, and every run of up to five words from a small vocabulary is compared with the table above.
-- The order of `areas` and `nested`, that `line_names` lists each name once and in its order, and how `draw` lines up its columns.
-- Measuring. tests/plain_measuring.tests is a slow, separate version in exact fractions, which `measure` is compared with.
+- The order of `areas`, `nested` and `boxes`, that `line_names` lists each name once and in its order, and how `draw` lines up its columns.
+- How long each unit is, that shares are in proportion, that a floor applies only where its share falls short, which way an edge rounds, and which of several drawings is reported as too small. tests/plain_measuring.tests is a slow, separate version in exact fractions, and `measure` is compared with it on generated layouts, and on numbers from 1e-310 to 1e308.
 - Speed, on drawings with millions of cells that are accepted, refused or measured, and on one that's 5,000 deep (test/large.stet).

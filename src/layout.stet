@@ -78,6 +78,8 @@ pub fn Layout.measure(
     })
   }
 
+  claim if succeeds { result.is_tiled(width, height) }
+
   // It's refused for a setting just if one is out of range.
   spec given = [width, height, column_gap, row_gap, font_size, pixels_per_inch]
 

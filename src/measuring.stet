@@ -83,7 +83,12 @@ fn Frame.box_of(self, rect: Rect) -> PixelBox {
   }
 }
 
-fn Frame.area_box(self, name: Str) -> PixelBox? { @box_of(try @grid.areas.get(name)) }
+fn Frame.area_box(self, name: Str) -> PixelBox? {
+  claim (result is not none) == @grid.areas.has(name)
+  claim if result is some(box) { @spans(@grid.areas[name], box) and @box.holds(box) }
+
+  @box_of(try @grid.areas.get(name))
+}
 
 fn Frame.place(self, placement: Str) -> PixelBox fails PlacementError {
   @box_of(@grid.place(placement))
@@ -95,6 +100,7 @@ pub type Measurement { outermost: Frame, nested: Map<Text, Frame> }
 
 pub fn measure_layout(layout: Layout, settings: Settings) -> Measurement fails MeasureError {
   claim if succeeds { result.measures(layout, settings) }
+  claim if succeeds { result.is_tiled(settings.width, settings.height) }
   claim if fails error { error is :too_small(_) }
 
   whole = PixelBox { x: 0, y: 0, width: settings.width, height: settings.height }
@@ -112,6 +118,7 @@ pub fn measure_layout(layout: Layout, settings: Settings) -> Measurement fails M
     measured.nested[path] = frame_of(layout.nested[path], path, box, settings)
   }
 
+  proof frames_tile(measured, layout, settings)
   measured
 }
 
@@ -128,6 +135,9 @@ fn depth(path: Str) -> Int { path.bytes.count(byte => byte == '.') }
 
 // Returns the box of the area at this path, such as "main.chart", or none if there's no such area.
 pub fn Measurement.box(self, path: Str) -> PixelBox? {
+  claim terminates
+  claim never panics
+
   (parent, last) = path.cut_last('.')
   name = last else return @outermost.area_box(path)
   (try @nested.get(parent)).area_box(name)
@@ -147,12 +157,24 @@ pub fn Measurement.boxes(self) -> Map<Text, PixelBox> {
 
 // Returns the box of a placement on the outermost drawing.
 pub fn Measurement.place(self, placement: Str) -> PixelBox fails PlacementError {
+  claim terminates
+  claim never panics
+  claim succeeds == (@outermost.grid.place(placement) returns _)
+  claim if succeeds { @outermost.places(placement, result) }
+
   @outermost.place(placement)
 }
 
 // Returns the box of a placement on the drawing inside the area at this path.
 pub fn Measurement.place_inside(self, path: Str, placement: Str) -> PixelBox
     fails NoDrawing | PlacementError {
+  claim terminates
+  claim never panics
+  claim succeeds == (@nested.get(path) is some(inner) and inner.grid.place(placement) returns _)
+  claim if succeeds {
+    @nested.get(path) is some(inner) and inner.places(placement, result)
+  }
+
   frame = @nested.get(path) else fail NoDrawing { path }
   frame.place(placement)
 }
@@ -182,6 +204,10 @@ spec fn Frame.measures(self, grid: Grid, box: PixelBox, settings: Settings) -> B
     and divides(@rows, grid.row_sizes, box.height, settings.row_gap, settings)
 }
 
+spec fn Frame.places(self, placement: Str, box: PixelBox) -> Bool {
+  @grid.place(placement) returns rect and @spans(rect, box) and @box.holds(box)
+}
+
 // The box runs from the start of the rectangle's first tracks to the end of its last.
 spec fn Frame.spans(self, rect: Rect, box: PixelBox) -> Bool {
   is_within(rect, @rows.size, @columns.size)
@@ -189,6 +215,44 @@ spec fn Frame.spans(self, rect: Rect, box: PixelBox) -> Bool {
     and box.y == @box.y + @rows[rect.rows.start - 1].start
     and box.x + box.width == @box.x + @columns[rect.columns.end - 2].end
     and box.y + box.height == @box.y + @rows[rect.rows.end - 2].end
+}
+
+// No area's box leaves the box that holds it, and no two areas of one drawing overlap.
+internal spec fn Measurement.is_tiled(self, width: Int, height: Int) -> Bool {
+  (every path: Text {
+    if @box(path) is some(box) {
+      @holder_of(path, width, height) is some(outer) and outer.holds(box)
+    }
+  })
+    and every one: Text {
+      every other: Text {
+        if one != other
+            and parent_of(one) == parent_of(other)
+            and @box(one) is some(a)
+            and @box(other) is some(b) {
+          a.is_apart_from(b)
+        }
+      }
+    }
+}
+
+spec fn parent_of(path: Str) -> Str? {
+  if path.has('.') { path.cut_last('.').0 } else { none }
+}
+
+spec fn Measurement.holder_of(self, path: Str, width: Int, height: Int) -> PixelBox? {
+  if parent_of(path) is some(parent) {
+    @box(parent)
+  } else {
+    PixelBox { x: 0, y: 0, width, height }
+  }
+}
+
+spec fn PixelBox.is_apart_from(self, other: PixelBox) -> Bool {
+  @x + @width <= other.x
+    or other.x + other.width <= @x
+    or @y + @height <= other.y
+    or other.y + other.height <= @y
 }
 
 spec fn PixelBox.holds(self, inner: PixelBox) -> Bool {

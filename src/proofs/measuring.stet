@@ -41,3 +41,56 @@ proof fn parent_is_earlier(layout: Layout, paths: [Text], at: Int) {
     prove depth(cut.0) < depth(paths[at])
   }
 }
+
+proof fn areas_are_apart(frame: Frame, one: Str, other: Str) {
+  claim if one != other and frame.area_box(one) is some(a) and frame.area_box(other) is some(b) {
+    a.is_apart_from(b)
+  }
+
+  if one != other
+      and frame.grid.areas.get(one) is some(a)
+      and frame.grid.areas.get(other) is some(b) {
+    // Two rectangles that shared a row and a column would share this cell.
+    cell = Cell {
+      row: max(a.rows.start, b.rows.start),
+      column: max(a.columns.start, b.columns.start),
+    }
+
+    prove not (a.has(cell) and b.has(cell))
+  }
+}
+
+proof fn siblings_are_apart(measured: Measurement, one: Str, other: Str) {
+  claim if one != other
+      and parent_of(one) == parent_of(other)
+      and measured.box(one) is some(a)
+      and measured.box(other) is some(b) {
+    a.is_apart_from(b)
+  }
+
+  areas_are_apart(measured.outermost, one, other)
+  if one.cut_last('.') is (parent, some(a))
+      and other.cut_last('.').1 is some(b)
+      and measured.nested.get(parent) is some(frame) {
+    areas_are_apart(frame, a, b)
+  }
+}
+
+proof fn frames_tile(measured: Measurement, layout: Layout, settings: Settings) {
+  require measured.measures(layout, settings)
+
+  claim measured.is_tiled(settings.width, settings.height)
+
+  prove every one: Text {
+    every other: Text {
+      if one != other
+          and parent_of(one) == parent_of(other)
+          and measured.box(one) is some(a)
+          and measured.box(other) is some(b) {
+        a.is_apart_from(b)
+      }
+    }
+  } by {
+    siblings_are_apart(measured, one, other)
+  }
+}
