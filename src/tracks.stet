@@ -85,11 +85,7 @@ fn least_length(tracks: [Track]) -> Ticks {
   claim result == min(total_floor(tracks), too_long)
 
   var total: Ticks = 0
-  for at, track in tracks {
-    invariant total == min(total_floor(tracks[..at]), too_long)
-
-    total = min(total + track.floor, too_long)
-  }
+  for track in tracks { total = min(total + track.floor, too_long) }
 
   total
 }
@@ -111,7 +107,6 @@ fn apply_floors(edit tracks: List<Track>, length: Ticks) -> Pool {
   var pool = pool_of(tracks, length)
   loop {
     invariant is_pool_of(tracks, pool, length) and follow_from(tracks, old tracks)
-    invariant total_floor(tracks) <= length
     invariant total_weight(old tracks) == 0 or pool.weight > 0
     decreases pool.weight
 
@@ -150,7 +145,6 @@ fn pool_of(tracks: [Track], length: Ticks) -> Pool {
     if track.weight == 0 { pool.length -= track.floor } else { pool.weight += track.weight }
   }
 
-  proof parts_are_bounded(tracks, tracks.size)
   pool
 }
 

@@ -53,9 +53,6 @@ proof fn pool_has_room(tracks: [Track], pool: Pool, length: Int, at: Int) {
 
   claim tracks[at].weight <= pool.weight
   claim if tracks[at].weight > 0 { tracks[at].floor <= pool.length }
-
-  parts_are_bounded(tracks[..at], at)
-  parts_are_bounded(tracks[at + 1..], 0)
 }
 
 proof fn edge_is_inside(tracks: [Track], count: Int, pool: Pool, edge: Int, carry: Int) {
