@@ -1,18 +1,20 @@
 # Notes
 
 ## Open questions
-- **What is a `%` when the gaps alone don't fit?** The ticket takes it of what the gaps leave. Here that's 0, and never negative, so the error says that the drawing needs its gaps and its other sizes.
-- **Is `minmax(1px,1fr)*0` a bad size?** The ticket calls any other word that begins `minmax(` one. Here a good size with a bad count is a bad count, as `1fr*0` is, and a line's first word that ends in `:` is still a heading.
+- **Should a change be refused if it removes an area that holds a drawing?** The ticket says that the area is gone, and not what becomes of its drawing. Here that goes too, with all of the drawings inside it, even if a new name takes exactly the same cells.
+- **Should a change be held to `max_expansion`?** The ticket gives no limit, so it has none, and a long name costs no more in a million cells than in one. But `draw` writes the name out in each of them, so that text can be larger than memory.
 
 ## Rules that must always hold
 1. Every name fills one solid rectangle, and its area is exactly the cells where I wrote it.
-2. If my drawing is refused for its shape, a name in it really isn't a rectangle, and the error points to a cell that breaks it.
+2. If my drawing or my change is refused for its shape, a name in it really isn't a rectangle, and the error points to a cell that breaks it.
 3. Areas and empty cells cover the grid exactly once.
 4. If I draw a layout out as text and parse it again, I get the same areas and sizes, floors included.
 5. A placement lands on the lines that I named, and never outside the grid.
-6. No drawing, placement or measurement crashes or hangs my program. I get a result, or an error that says what's wrong.
+6. No drawing, placement, measurement or change crashes or hangs my program. I get a result, or an error that says what's wrong.
 7. Boxes tile their drawing. None leaves the box that holds it, no two areas of one drawing overlap, and neighboring tracks are exactly one gap apart. With a share above 0, the tracks and gaps fill that axis to the last pixel.
 8. A fixed size of whole pixels gets exactly that many, and a floor of whole pixels at least that many.
+9. After a change, every cell of the placement has what I asked for, and every other cell of that drawing has what it had.
+10. That drawing's rows, columns and sizes stay as they were.
 
 ## Other rules
 - Names are compared exactly. Case matters, and so does how an accented letter is encoded, or an invisible mark such as U+FE0F.
@@ -27,8 +29,14 @@
 - A size's number is kept as the nearest 64-bit float, so `1.50fr` is drawn as `1.5fr`.
 - `draw` leaves an edge bare if all of its sizes are `auto`, and doesn't widen a column for a word that's over 40 characters wide.
 - A word that begins `minmax(` and isn't a floor is a bad size even in the middle of a row, where `3d` is a bad name.
+- `minmax(1px,1fr)*0` is a bad count, as `1fr*0` is, and not a bad size. A line's first word that ends in `:` is a heading, even if it begins `minmax(`.
+- When the gaps alone don't fit, a `%` is 0, and never negative, so the error says that the drawing needs its gaps and its other sizes.
 - A number is measured as the decimal that `draw` writes for it, so `2.54cm` is exactly an inch, and `0.1px*5` ends on exactly half a pixel.
 - Of several settings that are out of range, the first is reported: width, height, column gap, row gap, font size, pixels per inch. They're checked before any drawing.
 - The length that a drawing needs is too large to count if it's over 2^63 - 1 pixels.
 - Fixed sizes and floors that are less than half a pixel too long still fit. The shares then get just their floors.
 - A placement inside a path with no drawing is refused for its path, whatever its words. The empty path has no drawing.
+- A change is refused if it would leave any name in a shape that isn't one rectangle. Of several such names, the error is for the area that came first in reading order before the change. It gives the smallest rectangle around that name's cells, and the first cell in it that wouldn't have the name.
+- A change's name is one that a drawing could have, with no count and no spaces around it. Several dots empty the cells, as one does.
+- A change with several mistakes is refused for its path, then for its placement, then for its name, and then for a shape.
+- The drawings that remain after a change keep their order.
