@@ -1,5 +1,5 @@
-// Parses a layout drawn as rows of names into rectangular areas and named grid lines, and
-// measures it into boxes of pixels.
+// Parses a layout drawn as rows of names into rectangular areas and named grid lines,
+// measures it into boxes of pixels, and writes names into its cells.
 
 pub module
 
@@ -13,6 +13,7 @@ import ./src/meaning
 import ./src/measuring
 import ./src/placement
 import ./src/problems
+import ./src/reshaping
 import ./src/settings
 import ./src/shapes
 import ./src/sizes
@@ -42,6 +43,8 @@ pub type MeasureError = measuring.MeasureError
 pub type Setting = settings.Setting
 pub type Shortage = measuring.Shortage
 pub type NoDrawing = measuring.NoDrawing
+pub type ChangeError = problems.ChangeError
+pub type Hole = reshaping.Hole
 
 pub const default_max_expansion: Size = 10_000_000
 

@@ -50,6 +50,16 @@ pub fn Rect.has(self, cell: Cell) -> Bool {
   @rows.has(cell.row) and @columns.has(cell.column)
 }
 
+// Returns the rectangle's cells, in reading order.
+internal fn Rect.cells(self) -> List<Cell> {
+  var cells = List<Cell>()
+  for row in @rows.start..@rows.end {
+    for column in @columns.start..@columns.end { cells.push(Cell { row, column }) }
+  }
+
+  cells
+}
+
 pub fn Rect.along(self, axis: Axis) -> Span {
   claim result == if axis == :row { @rows } else { @columns }
 

@@ -2,10 +2,12 @@
 import ./drawing { draw_grid }
 import ./geometry { Axis, Cell, Rect, is_in_reading_order }
 import ./placement { PlacementError, read_placement }
+import ./problems { ChangeError }
+import ./reshaping { Hole, grown, shrunk }
 import ./resolving { lands_on, resolve }
 import ./shapes { Flaw, Picture, find_areas }
 import ./sizes { TrackSize }
-import ./words { is_area_name }
+import ./words { is_area_name, is_dots, is_name }
 
 // The sizes are listed from the top and from the left. Areas and empty cells are in reading order.
 pub type Grid {
@@ -180,6 +182,57 @@ pub fn Grid.place(self, placement: Str) -> Rect fails PlacementError {
   }
 
   resolve(self, read_placement(placement))
+}
+
+// Returns a grid in which the placement's cells have this name, or are empty if it's dots.
+internal fn Grid.with_name(self, name: Str, placement: Str) -> Grid
+    fails PlacementError | ChangeError {
+  cells = @place(placement)
+  written = read_name(name)
+  areas = @areas_after(written, cells) catch hole { fail ChangeError.not_a_rectangle(hole) }
+  Grid {
+    row_sizes: @row_sizes,
+    column_sizes: @column_sizes,
+    areas: in_reading_order(areas),
+    empty_cells: @empty_cells_after(written, cells),
+  }
+}
+
+// Returns none for dots.
+fn read_name(word: Str) -> Str? fails ChangeError {
+  if is_dots(word) { return none }
+  if not is_name(word) or word == "auto" { fail :bad_name(word) }
+  word
+}
+
+fn Grid.areas_after(self, written: Str?, cells: Rect) -> Map<Text, Rect> fails Hole {
+  var areas = Map<Text, Rect>()
+  if written is some(name) { areas[name] = cells }
+  for name, area in @areas {
+    if name == written {
+      areas[name] = grown(name, area, cells)
+    } else if shrunk(name, area, cells) is some(rest) {
+      areas[name] = rest
+    }
+  }
+
+  areas
+}
+
+fn in_reading_order(take areas: Map<Text, Rect>) -> Map<Text, Rect> {
+  var pairs = areas.into_list()
+  pairs.sort_by(((_, rect)) => (rect.rows.start, rect.columns.start))
+  Map.of_pairs(pairs)
+}
+
+fn Grid.empty_cells_after(self, written: Str?, cells: Rect) -> List<Cell> {
+  var empty = @empty_cells.filter(cell => not cells.has(cell))
+  if written is none {
+    empty.append(cells.cells())
+    empty.sort_by(cell => (cell.row, cell.column))
+  }
+
+  empty
 }
 
 // Draws the grid as text that parses to an equal grid.

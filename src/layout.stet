@@ -10,7 +10,8 @@ import ./meaning {
   lays_out, lines_from, path_of, spells, writes,
 }
 import ./measuring { MeasureError, Measurement, checked, measure_layout }
-import ./problems { ParseError, error_at }
+import ./placement { PlacementError }
+import ./problems { ChangeError, ParseError, error_at }
 import ./proofs/round_trip { table_draws_its_grid, table_in }
 import ./proofs/spacing { is_unbroken, is_whole_lines, word_table }
 import ./reading { read_grid }
@@ -95,6 +96,15 @@ pub fn Layout.measure(
   }
 
   measure_layout(self, settings)
+}
+
+// Returns a new layout in which the placement's cells, on the outermost drawing, have this name. A
+// "." empties them. An area that's left with no cells is gone, and so are the drawings inside it.
+pub fn Layout.with_name(self, name: Str, placement: Str) -> Layout
+    fails PlacementError | ChangeError {
+  grid = @grid.with_name(name, placement)
+  nested = @nested.filter((path, _) => grid.areas.has(path.cut('.').0))
+  Layout { grid, nested }
 }
 
 // Fails at the first line that's wrong.

@@ -1,4 +1,5 @@
-// Why a drawing is refused, and where.
+// Why a drawing or a change is refused, and where.
+import ./reshaping { Hole }
 import ./shapes { Flaw }
 import ./sizes { looks_like_minmax }
 import ./words { Word, quoted }
@@ -63,6 +64,19 @@ Problem is Shown {
         "a heading is an area's path and a colon, alone on a line, such as main.chart:"
       :no_such_area(path) => "there's no area {quoted(path)} to hold this drawing"
       :drawn_twice(path) => "{quoted(path)} already holds a drawing"
+    }
+  }
+}
+
+pub type ChangeError = bad_name(Text) | not_a_rectangle(Hole)
+
+ChangeError is Shown {
+  fn text(self) -> Text {
+    match self {
+      :bad_name("auto") => "'auto' is a size, and can't be a name"
+      :bad_name(word) => "{quoted(word)} isn't a name, such as side, or a dot"
+      :not_a_rectangle(Hole { name, cell, outline }) =>
+        "{quoted(name)} wouldn't be one rectangle: it would span {outline}, but not have {cell}"
     }
   }
 }

@@ -1,0 +1,101 @@
+import gridareas { Cell, Layout, parse }
+import ./helpers { areas_of }
+
+const page = """
+        200px  1fr*2
+  60px  head*3
+  1fr   side   main main
+  40px  .      foot foot
+
+  main:
+    chart legend
+  """
+
+fn box(layout: Layout, path: Str) -> Text {
+  measured = layout.measure(1000, 600, column_gap: 10, row_gap: 20)
+  if measured.box(path) is some(found) { "{found}" } else { "no area" }
+}
+
+// Returns the message that a change is refused with.
+fn refusal(text: Str, name: Str, placement: Str) -> Text {
+  layout = parse(text)
+  _ = layout.with_name(name, placement) catch e { return "{e}" }
+  "accepted"
+}
+
+test "a new name fills an empty cell, and the first layout stays as it was" {
+  layout = parse(page)
+  changed = layout.with_name("logo", "row 3, column 1")
+  expect changed.grid.empty_cells.is_empty()
+  expect changed.grid.areas.keys() == ["head", "side", "main", "logo", "foot"]
+  expect box(changed, "logo") == "(0, 560, 200, 40)"
+  expect layout.grid.empty_cells == [Cell { row: 3, column: 1 }]
+  expect not layout.grid.areas.has("logo") and layout == parse(page)
+}
+
+test "a name that the drawing has keeps its other cells" {
+  changed = parse(page).with_name("side", "row 3, column 1")
+  expect "{changed.grid.areas["side"]}" == "rows 2-3, column 1"
+  expect box(changed, "side") == "(0, 80, 200, 520)"
+  expect changed.grid.line(:row, "side-end") == 4
+}
+
+test "an area gives up a cell, and takes it back" {
+  changed = parse(page).with_name("logo", "row 1, column 1")
+  expect areas_of(changed.grid)[..2] == ["logo: row 1, column 1", "head: row 1, columns 2-3"]
+  expect box(changed, "head") == "(210, 0, 790, 60)"
+  expect changed.with_name("head", "logo") == parse(page)
+}
+
+test "a placement is resolved before the change, and an area that remains keeps its drawing" {
+  changed = parse(page).with_name("side", "from side-end")
+  expect box(changed, "side") == "(0, 80, 600, 460)"
+  expect box(changed, "main") == "(610, 80, 390, 460)"
+  expect box(changed, "main.chart") == "(610, 80, 190, 460)"
+  expect box(changed, "main.legend") == "(810, 80, 190, 460)"
+}
+
+test "dots empty the cells, and an area that's gone has no lines" {
+  changed = parse(page).with_name(each(".", "...."), "foot")
+  expect changed.grid.empty_cells == [1, 2, 3].map(column => Cell { row: 3, column })
+  expect not changed.grid.areas.has("foot")
+  expect changed.grid.place("from foot-start") fails :unknown_line("foot-start")
+  expect box(changed, "main") == "(210, 80, 790, 460)"
+}
+
+test "an area that's gone takes the drawings inside it, and no others" {
+  layout = parse("a ab a-\nab:\na\na.b:\nc\na:\nb\na-:\nd\nab.a:\ne")
+  name = each(".", "new")
+  changed = layout.with_name(name, "a")
+  expect changed == parse("{name} ab a-\nab:\na\na-:\nd\nab.a:\ne")
+  expect changed.nested.keys() == ["ab", "a-", "ab.a"]
+  expect changed.with_name("a", "column 1").inside("a") is none
+}
+
+test "a bad placement is refused as it is on the grid, whatever the name" {
+  name = each("logo", "3d")
+  expect refusal(page, name, "row 4") == "the placement reaches outside the grid's 3 rows"
+  expect refusal(page, name, "logo") == "there's no area 'logo'"
+}
+
+test "a name that a drawing couldn't have is refused, whatever the shape" {
+  name = each("", "3d", "1fr", "a b", " a", "a*2", ".*2", "main.chart", "a:", "a#", "-a")
+  expect refusal(page, name, each("side", "row 1, column 2"))
+    == "'{name}' isn't a name, such as side, or a dot"
+  expect refusal(page, "a\n", "side") == `'a\u{000a}' isn't a name, such as side, or a dot`
+  expect refusal(page, "auto", "side") == "'auto' is a size, and can't be a name"
+}
+
+test "a change that would break a rectangle is refused, and the error points to a cell" {
+  expect refusal(page, each("logo", "."), "row 1, column 2")
+    == "'head' wouldn't be one rectangle: "
+      + "it would span row 1, columns 1-3, but not have row 1, column 2"
+  expect refusal(page, "main", "row 3, column 2")
+    == "'main' wouldn't be one rectangle: "
+      + "it would span rows 2-3, columns 2-3, but not have row 3, column 3"
+}
+
+test "of several names that would break, the error is for the one that came first" {
+  expect refusal("a a a\n. . b", "b", "row 1, column 2").starts_with("'a'")
+  expect refusal("b . .\na a a", "b", "row 2, column 2").starts_with("'b'")
+}
