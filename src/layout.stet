@@ -9,7 +9,7 @@ import ./meaning {
   copies, draws, fills, is_fair, is_over_limit, is_true_of, is_true_of_a_drawing, is_well_formed,
   lays_out, lines_from, path_of, spells, writes,
 }
-import ./measuring { MeasureError, Measurement, checked, measure_layout }
+import ./measuring { MeasureError, Measurement, NoDrawing, checked, measure_layout }
 import ./placement { PlacementError }
 import ./problems { ChangeError, ParseError, error_at }
 import ./proofs/round_trip { table_draws_its_grid, table_in }
@@ -103,8 +103,25 @@ pub fn Layout.measure(
 pub fn Layout.with_name(self, name: Str, placement: Str) -> Layout
     fails PlacementError | ChangeError {
   grid = @grid.with_name(name, placement)
-  nested = @nested.filter((path, _) => grid.areas.has(path.cut('.').0))
+  nested = @nested.filter((path, _) => not is_lost(path, "", grid))
   Layout { grid, nested }
+}
+
+// The same, on the drawing inside the area at this path.
+pub fn Layout.with_name_inside(self, path: Str, name: Str, placement: Str) -> Layout
+    fails NoDrawing | PlacementError | ChangeError {
+  before = @nested.get(path) else fail NoDrawing { path }
+  grid = before.with_name(name, placement)
+  prefix = "{path}."
+  var nested = @nested.filter((other, _) => not is_lost(other, prefix, grid))
+  nested[path] = grid
+  Layout { grid: @grid, nested }
+}
+
+// Whether a path leads through an area that the changed grid no longer has. `prefix` is what comes
+// before that grid's names in a path.
+fn is_lost(path: Str, prefix: Str, changed: Grid) -> Bool {
+  path.strip_prefix(prefix) is some(rest) and not changed.areas.has(rest.cut('.').0)
 }
 
 // Fails at the first line that's wrong.

@@ -1,4 +1,4 @@
-import gridareas { Cell, Layout, parse }
+import gridareas { Cell, Layout, NoDrawing, parse }
 import ./helpers { areas_of }
 
 const page = """
@@ -98,4 +98,41 @@ test "a change that would break a rectangle is refused, and the error points to 
 test "of several names that would break, the error is for the one that came first" {
   expect refusal("a a a\n. . b", "b", "row 1, column 2").starts_with("'a'")
   expect refusal("b . .\na a a", "b", "row 2, column 2").starts_with("'b'")
+}
+
+test "a change inside an area leaves the outermost drawing as it was" {
+  layout = parse(page)
+  changed = layout.with_name_inside("main", "chart", "legend")
+  expect box(changed, "main.chart") == "(210, 80, 790, 460)"
+  expect box(changed, "main.legend") == "no area"
+  expect changed.grid == layout.grid and layout == parse(page)
+}
+
+test "a nested area that's gone takes the drawings inside it, and no others" {
+  layout = parse("a ab\na.b.c:\nd\nab:\nb\na:\nb bc\na.bc:\ne\na.b:\nc\nab.b:\nf")
+  changed = layout.with_name_inside("a", ".", "b")
+  expect changed == parse("a ab\nab:\nb\na:\n. bc\na.bc:\ne\nab.b:\nf")
+  expect changed.nested.keys() == ["ab", "a", "a.bc", "ab.b"]
+  expect layout.with_name_inside("a.b", "x", "c").nested.keys()
+    == ["ab", "a", "a.bc", "a.b", "ab.b"]
+}
+
+test "a path with no drawing is refused, whatever the name and the placement" {
+  layout = parse(page)
+  path = each("side", "main.chart", "chart", "main.", "")
+  _ = layout.with_name_inside(path, each("logo", "3d"), each("row 1", "?")) catch NoDrawing(e) {
+    expect "{e}" == "there's no drawing inside '{path}'"
+    return
+  }
+
+  panic("it was accepted")
+}
+
+test "a change inside an area is checked against that area's own drawing" {
+  layout = parse("side main\nmain:\nchart*3")
+  expect layout.with_name_inside("main", "logo", "side") fails :unknown_area("side")
+  expect layout.with_name_inside("main", "auto", "chart") fails :bad_name("auto")
+  expect layout.with_name_inside("main", ".", "column 2") fails :not_a_rectangle(_)
+  expect layout.with_name_inside("main", "side", "column 3")
+    == parse("side main\nmain:\nchart*2 side")
 }
