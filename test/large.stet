@@ -1,7 +1,7 @@
-// Parses, draws and measures the largest drawings that the default max_expansion allows, and large
-// ones that are written in full. Any work that grew with the square of the input would never
-// finish.
-import gridareas
+// Parses, draws, measures and changes the largest drawings that the default max_expansion allows,
+// and large ones that are written in full. Any work that grew with the square of the input would
+// never finish.
+import gridareas { Layout }
 
 fn round_trip(title: Str, text: Str, areas: Int) {
   start = Clock.monotonic()
@@ -93,7 +93,56 @@ fn measure_large_ones() {
   measure("a drawing in every area", "{names}\n{nested}", "n1.b", 6, 2)
 }
 
+// `expected` is what's left of the changed drawing and of the nested ones, or the error.
+fn change(title: Str, layout: Layout, path: Str?, name: Str, placement: Str, expected: Str) {
+  start = Clock.monotonic()
+  outcome = outcome_of(layout, path, name, placement) catch e { "{e}" }
+  Console.print("{title}: changed in {Clock.monotonic() - start}")
+  if not outcome.ends_with(expected) { panic("{title}: {outcome}") }
+}
+
+fn outcome_of(layout: Layout, path: Str?, name: Str, placement: Str) -> Text {
+  changed = if path is some(inner) {
+    layout.with_name_inside(inner, name, placement)
+  } else {
+    layout.with_name(name, placement)
+  }
+
+  grid = if path is some(inner) { changed.nested[inner] } else { changed.grid }
+  "areas {grid.areas.size}, empty {grid.empty_cells.size}, nested {changed.nested.size}"
+}
+
+fn change_large_ones() {
+  row = gridareas.parse("a*5000001")
+  change("emptying a row", row, none, ".", "a", "areas 0, empty 5000001, nested 0")
+  change("a hole at the end", row, none, "b", "column -2", "but not have row 1, column 5000000")
+
+  // Written out, this name's cells would take 5 TB.
+  long = "n".repeat(1_000_000)
+  change("a long name in every cell", row, none, long, "a", "areas 1, empty 0, nested 0")
+  change("and again", row.with_name(long, "a"), none, "a", "column 1", "areas 2, empty 0, nested 0")
+
+  square = gridareas.parse("1fr*2234 .*1117 a .*1116")
+  change("among empty cells", square, none, ".", "a", "areas 0, empty 4990756, nested 0")
+
+  names = List.filled_by(250_000, at => "n{at}").join(" ")
+  nested = List.filled_by(250_000, at => "n{at}:\na b\n").join("")
+  busy = gridareas.parse("{names}\n{nested}")
+  half = "from 1 span 125000"
+  change("half of the areas", busy, none, "n0", half, "areas 125001, empty 0, nested 125001")
+  change("one of many drawings", busy, "n7", "a", "b", "areas 1, empty 0, nested 250000")
+
+  var deep = "a\n", path = "a"
+  for _ in 0..5000 {
+    deep.add("{path}:\na\n")
+    path.add(".a")
+  }
+
+  change("a deep nest", gridareas.parse(deep), "a.a", "b", "a", "areas 1, empty 0, nested 2")
+}
+
 fn main() {
+  change_large_ones()
   refuse_large_ones()
   measure_large_ones()
   round_trip("one row", "a*5000001", 1)
