@@ -52,9 +52,19 @@ pub fn Rect.has(self, cell: Cell) -> Bool {
 
 // Returns the rectangle's cells, in reading order.
 internal fn Rect.cells(self) -> List<Cell> {
+  claim every cell: Cell { result.has(cell) == @has(cell) }
+  claim is_in_reading_order(result)
+
   var cells = List<Cell>()
   for row in @rows.start..@rows.end {
-    for column in @columns.start..@columns.end { cells.push(Cell { row, column }) }
+    for column in @columns.start..@columns.end {
+      invariant is_in_reading_order(cells)
+      invariant every cell: Cell {
+        cells.has(cell) == (@has(cell) and cell.is_before(Cell { row, column }))
+      }
+
+      cells.push(Cell { row, column })
+    }
   }
 
   cells

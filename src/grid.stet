@@ -1,4 +1,6 @@
 // A grid's tracks, areas and named lines.
+part proofs/grid
+
 import ./drawing { draw_grid }
 import ./geometry { Axis, Cell, Rect, is_in_reading_order }
 import ./placement { PlacementError, read_placement }
@@ -187,13 +189,25 @@ pub fn Grid.place(self, placement: Str) -> Rect fails PlacementError {
 // Returns a grid in which the placement's cells have this name, or are empty if it's dots.
 internal fn Grid.with_name(self, name: Str, placement: Str) -> Grid
     fails PlacementError | ChangeError {
+  claim if succeeds {
+    @place(placement) returns rect and result.is_changed_from(self, name, rect)
+  }
+
+  claim if fails ChangeError(error) {
+    @place(placement) returns rect and @refuses(name, rect, error)
+  }
+
+  claim (fails PlacementError(_)) == not (@place(placement) returns _)
+
   cells = @place(placement)
   written = read_name(name)
   areas = @areas_after(written, cells) catch hole { fail ChangeError.not_a_rectangle(hole) }
+  sorted = in_reading_order(areas)
+  proof areas_are_sound(self, written, cells, sorted)
   Grid {
     row_sizes: @row_sizes,
     column_sizes: @column_sizes,
-    areas: in_reading_order(areas),
+    areas: sorted,
     empty_cells: @empty_cells_after(written, cells),
   }
 }
@@ -206,9 +220,23 @@ fn read_name(word: Str) -> Str? fails ChangeError {
 }
 
 fn Grid.areas_after(self, written: Str?, cells: Rect) -> Map<Text, Rect> fails Hole {
+  claim if succeeds {
+    every name: Text { @is_area_after(written, cells, name, result.get(name)) }
+  }
+
+  claim if fails hole { @is_hole_after(written, cells, hole) }
+
   var areas = Map<Text, Rect>()
   if written is some(name) { areas[name] = cells }
   for name, area in @areas {
+    invariant every each: Text {
+      if _rest.has(each) {
+        each == written or not areas.has(each)
+      } else {
+        @is_area_after(written, cells, each, areas.get(each))
+      }
+    }
+
     if name == written {
       areas[name] = grown(name, area, cells)
     } else if shrunk(name, area, cells) is some(rest) {
@@ -220,12 +248,20 @@ fn Grid.areas_after(self, written: Str?, cells: Rect) -> Map<Text, Rect> fails H
 }
 
 fn in_reading_order(take areas: Map<Text, Rect>) -> Map<Text, Rect> {
+  claim every name: Text { result.get(name) == (old areas).get(name) }
+
   var pairs = areas.into_list()
   pairs.sort_by(((_, rect)) => (rect.rows.start, rect.columns.start))
   Map.of_pairs(pairs)
 }
 
 fn Grid.empty_cells_after(self, written: Str?, cells: Rect) -> List<Cell> {
+  claim every cell: Cell {
+    result.has(cell) == if cells.has(cell) { written is none } else { @empty_cells.has(cell) }
+  }
+
+  claim is_in_reading_order(result)
+
   var empty = @empty_cells.filter(cell => not cells.has(cell))
   if written is none {
     empty.append(cells.cells())
@@ -264,4 +300,52 @@ internal fn Grid.picture(self) -> Picture {
 // Only one ending comes off, so "front-end-start" is a line of the area "front-end".
 internal fn area_of_line(name: Str) -> Str? {
   name.strip_suffix("-start") else name.strip_suffix("-end")
+}
+
+// The claims on a change are written in these terms.
+
+// The cells have what was asked for, and all else is as it was.
+internal spec fn Grid.is_changed_from(self, before: Grid, word: Str, cells: Rect) -> Bool {
+  identical(@row_sizes, before.row_sizes)
+    and identical(@column_sizes, before.column_sizes)
+    and every cell: Cell {
+      @name_at(cell) == before.name_after(asked_for(word), cells, cell)
+    }
+}
+
+// The change really can't be made, for the reason that the error gives.
+internal spec fn Grid.refuses(self, word: Str, cells: Rect, error: ChangeError) -> Bool {
+  match error {
+    :bad_name(name) => name == word and not is_dots(word) and not is_area_name(word)
+    :not_a_rectangle(hole) => @is_hole_after(asked_for(word), cells, hole)
+  }
+}
+
+spec fn asked_for(word: Str) -> Str? {
+  if is_dots(word) { none } else { word }
+}
+
+spec fn Grid.name_after(self, written: Str?, cells: Rect, cell: Cell) -> Str? {
+  if cells.has(cell) { written } else { @name_at(cell) }
+}
+
+spec fn Grid.is_area_after(self, written: Str?, cells: Rect, name: Str, area: Rect?) -> Bool {
+  every cell: Cell {
+    (area is some(rect) and rect.has(cell)) == (@name_after(written, cells, cell) == name)
+  }
+}
+
+// The hole's cell wouldn't have the name, yet every rectangle around the name's cells holds it.
+spec fn Grid.is_hole_after(self, written: Str?, cells: Rect, hole: Hole) -> Bool {
+  hole.outline.has(hole.cell)
+    and @name_after(written, cells, hole.cell) != hole.name
+    and every rect: Rect {
+      if @is_around_after(written, cells, hole.name, rect) { rect.has(hole.cell) }
+    }
+}
+
+spec fn Grid.is_around_after(self, written: Str?, cells: Rect, name: Str, rect: Rect) -> Bool {
+  every cell: Cell {
+    if @name_after(written, cells, cell) == name { rect.has(cell) }
+  }
 }

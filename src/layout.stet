@@ -102,19 +102,65 @@ pub fn Layout.measure(
 // "." empties them. An area that's left with no cells is gone, and so are the drawings inside it.
 pub fn Layout.with_name(self, name: Str, placement: Str) -> Layout
     fails PlacementError | ChangeError {
+  claim terminates
+  claim never panics
+
+  // The cells have the name. The drawing's other cells and its sizes stay as they were.
+  claim if succeeds {
+    @grid.place(placement) returns cells and result.grid.is_changed_from(@grid, name, cells)
+  }
+
+  claim if succeeds { result.keeps_drawings_of(self, none) }
+
+  // It's refused only for a bad placement, a bad name, or a name that would fill no rectangle.
+  claim (fails PlacementError(_)) == not (@grid.place(placement) returns _)
+  claim if fails ChangeError(error) {
+    @grid.place(placement) returns cells and @grid.refuses(name, cells, error)
+  }
+
   grid = @grid.with_name(name, placement)
   nested = @nested.filter((path, _) => not is_lost(path, "", grid))
+  prove every path, _ in @nested { nested.has(path) == has_area(grid, nested, path) } by {
+    lost_by_parent(path, "", grid)
+  }
+
   Layout { grid, nested }
 }
 
 // The same, on the drawing inside the area at this path.
 pub fn Layout.with_name_inside(self, path: Str, name: Str, placement: Str) -> Layout
     fails NoDrawing | PlacementError | ChangeError {
+  claim terminates
+  claim never panics
+  claim if succeeds {
+    @nested.get(path) is some(inner)
+      and inner.place(placement) returns cells
+      and result.nested.get(path) is some(after)
+      and after.is_changed_from(inner, name, cells)
+  }
+
+  claim if succeeds {
+    identical(result.grid, @grid) and result.keeps_drawings_of(self, path)
+  }
+
+  claim (fails NoDrawing(_)) == not @nested.has(path)
+  claim (fails PlacementError(_))
+    == (@nested.get(path) is some(inner) and not (inner.place(placement) returns _))
+  claim if fails ChangeError(error) {
+    @nested.get(path) is some(inner)
+      and inner.place(placement) returns cells
+      and inner.refuses(name, cells, error)
+  }
+
   before = @nested.get(path) else fail NoDrawing { path }
   grid = before.with_name(name, placement)
   prefix = "{path}."
   var nested = @nested.filter((other, _) => not is_lost(other, prefix, grid))
   nested[path] = grid
+  prove every other, _ in @nested { nested.has(other) == has_area(@grid, nested, other) } by {
+    lost_by_parent(other, prefix, nested[path])
+  }
+
   Layout { grid: @grid, nested }
 }
 
@@ -122,6 +168,16 @@ pub fn Layout.with_name_inside(self, path: Str, name: Str, placement: Str) -> La
 // before that grid's names in a path.
 fn is_lost(path: Str, prefix: Str, changed: Grid) -> Bool {
   path.strip_prefix(prefix) is some(rest) and not changed.areas.has(rest.cut('.').0)
+}
+
+// Each area that remains keeps its drawing. None is added, and only the one at `changed` differs.
+spec fn Layout.keeps_drawings_of(self, before: Layout, changed: Str?) -> Bool {
+  (every path, _ in before.nested {
+    if has_area(@grid, @nested, path) { @nested.has(path) }
+  })
+    and every path, grid in @nested {
+      before.nested.get(path) is some(was) and (path == changed or identical(grid, was))
+    }
 }
 
 // Fails at the first line that's wrong.

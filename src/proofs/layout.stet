@@ -115,3 +115,34 @@ proof fn same_area(lines: [Words], a: Grid, b: Grid, name: Str) {
   prove writes(lines, Cell { row: other.rows.start, column: other.columns.start }, name)
   prove writes(lines, Cell { row: other.rows.last(), column: other.columns.last() }, name)
 }
+
+// A path is lost just if its own area is gone from the changed grid, or its parent is lost.
+proof fn lost_by_parent(path: Str, prefix: Str, changed: Grid) {
+  require prefix.size == 0 or prefix.bytes[prefix.size - 1] == '.'
+
+  spec cut = path.cut_last('.')
+
+  claim is_lost(path, prefix, changed)
+    == if cut.1 is some(name) {
+      if prefix.bytes == cut.0.bytes + ['.'] {
+        not changed.areas.has(name)
+      } else {
+        is_lost(cut.0, prefix, changed)
+      }
+    } else {
+      prefix.size == 0 and not changed.areas.has(path)
+    }
+
+  if cut.1 is some(name) {
+    prove path.bytes == cut.0.bytes + ['.'] + name.bytes
+    if prefix.size <= cut.0.size {
+      prove path.starts_with(prefix) == cut.0.starts_with(prefix)
+      if path.strip_prefix(prefix) is some(rest) and cut.0.strip_prefix(prefix) is some(less) {
+        prove rest.bytes == less.bytes + ['.'] + name.bytes
+        prove rest.cut('.').0 == less.cut('.').0
+      }
+    } else {
+      prove path.starts_with(prefix) == (prefix.bytes == cut.0.bytes + ['.'])
+    }
+  }
+}
