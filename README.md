@@ -1,6 +1,6 @@
 # gridareas
 
-A Stet package that parses a layout drawn as rows of names into rectangular areas and named grid lines. It gives you row and column numbers and track sizes, measures them into boxes of pixels, and leaves painting to you.
+A Stet package that parses a layout drawn as rows of names into rectangular areas and named grid lines. It gives you row and column numbers and track sizes, measures them into boxes of pixels, lets you add and resize areas, and leaves painting to you.
 
 Add it to a project with `stet add PATH/TO/THIS/FOLDER local/gridareas`.
 
@@ -102,6 +102,27 @@ If a drawing's gaps, fixed sizes and floors, added up and rounded, exceed its le
 
 Of several, the error is for the least deeply nested, then the first in the text, and columns before rows.
 
+## Changing
+
+`layout.with_name(name, placement)` returns a new layout in which the placement's cells have that name, and `with_name_inside(path, name, placement)` does that on a nested drawing. The layout that you started with stays as it was. With `page` from above:
+
+```stet
+layout = gridareas.parse(page)
+changed = layout
+  .with_name("logo", "row 3, column 1")  // A new area fills the empty cell.
+  .with_name("side", "from side-end")  // side takes a column from main.
+  .with_name(".", "foot")  // foot is gone, and its cells are empty.
+  .with_name_inside("main", "chart", "legend")  // chart takes all of legend.
+
+Console.print("{changed.grid.areas["side"]}")  // row 2, columns 1-2
+```
+
+The placement is resolved on the drawing as it was before the change. A name that the drawing already has keeps its other cells, and rows, columns and sizes never change. An area that remains keeps the drawing inside it. **One that gives up all of its cells is gone, with its line names and every drawing inside it.**
+
+A change is refused for a path with no drawing, a bad placement, a name that a drawing couldn't have, or if any name would no longer fill one rectangle, as with `logo` at `row 1, column 2`:
+
+    'head' wouldn't be one rectangle: it would span row 1, columns 1-3, but not have row 1, column 2
+
 ## Calls
 
 | Call | What it gives |
@@ -115,6 +136,7 @@ Of several, the error is for the least deeply nested, then the first in the text
 | `grid.row_sizes`, `grid.column_sizes`, `grid.count(:row)` | Each track's size, such as `:auto`, `:amount(1.5, :fr)` or `:minmax(150.0, :px, 1.0)`, or how many there are |
 | `grid.line(:column, "side-end")`, `grid.line_names(:row)` | A named line's number, or every line's names |
 | `grid.place(text)` | A `Rect`. It fails with a `PlacementError`. |
+| `layout.with_name(name, text)`, `layout.with_name_inside("main", name, text)` | A new `Layout`. Both fail with a `PlacementError` or a `ChangeError`, and the second with `NoDrawing` too. A `ChangeError` is `:bad_name(word)` or `:not_a_rectangle(hole)`. A `Hole` has the `name`, the `outline` around its cells, and a `cell` in that which it would lack. |
 | `layout.measure(width, height)` | A `Measurement`. It fails with a `MeasureError`, which is `:out_of_range(setting, value)` or `:too_small(shortage)`. A `Shortage` has a `path` (none for the outermost drawing), an `axis`, and the lengths that it `has` and `needs` (none if that's too large to count). |
 | `measured.box("main.chart")` | That area's `PixelBox`, if there's such an area. It has an `x`, a `y`, a `width` and a `height`. |
 | `measured.boxes()` | Every area's box by its path. The least deeply nested come first, then drawings are in the text's order, and areas in reading order. |
@@ -124,9 +146,11 @@ So that a slip such as `a*99999999999` can't use up your memory, repeat counts m
 
 `name_at` may look at every area, so to paint a grid with thousands of them, loop over `areas` and `empty_cells` instead. `boxes` writes out each area's whole path, so many areas under a very long one can take far more memory than their text. `measure`, `box` and `place_inside` don't.
 
+Each change copies the layout. `max_expansion` doesn't apply to it, and `draw` writes a name out in each of its cells, so limit the length of strangers' names before you draw the result.
+
 ## What's proved
 
-The claims on `parse` are in gridareas.stet, and src/meaning.stet defines their terms. Those on `measure` are in src/layout.stet, src/measuring.stet and src/tracks.stet.
+The claims on `parse` are in gridareas.stet, and src/meaning.stet defines their terms. Those on `measure` are in src/layout.stet, src/measuring.stet and src/tracks.stet. Those on a change are in src/layout.stet, and src/grid.stet defines most of their terms.
 
 **Parsing**
 - If a text is accepted, each name's area is exactly the cells where it's written, with repeats written out, and no name is left out. Each row and column has the size that's written for it. That goes for every nested drawing too, and there are no grids but those.
@@ -153,13 +177,18 @@ The claims on `parse` are in gridareas.stet, and src/meaning.stet defines their 
 - A placement on a drawing has a box just if its grid accepts it. The box runs from its first tracks to its last, inside that drawing's box.
 - A measurement is refused for a setting just if one is out of range. An axis is too small just if its gaps, fixed sizes and floors, added up and rounded, exceed its length. That the error names the right setting or drawing is only tested.
 
+**Changing**
+- After a change, every cell of the placement has the name, or is empty for a dot, and every other cell of that drawing has what it had. Its rows, columns and sizes are as they were. All that's proved of every layout holds of the result.
+- Each area that remains keeps its drawing, no drawing is added, and no other drawing changes.
+- A change is refused for its path just if that has no drawing, and then for its placement just if `place` refuses that. Otherwise it's refused only for a word that's neither a name nor dots, or for a name that really would fill no rectangle. The error's cell would then lack that name, though every rectangle around the name's cells holds it.
+
 **Crashes**
-- `parse`, `place` and a layout's `draw` always end, and never panic. No index or sum in the package can go wrong, and no rule is left to a check at run time. The proofs say nothing about time or memory.
+- `parse`, `place`, a change and a layout's `draw` always end, and never panic. No index or sum in the package can go wrong, and no rule is left to a check at run time. The proofs say nothing about time or memory.
 - `measure`, `box` and placing on a measurement always end too. They never panic, provided that the standard library gives a positive float's decimal digits, which is checked on every call.
 
 ## What's only tested
 
-The proofs share the code's idea of which words are names and sizes. They show that a name can't be taken for anything else, and that a size is its whole word's number and unit, or two of those for a `minmax`, is finite and has no minus sign.
+The proofs share the code's idea of which words are names, dots and sizes. They show that a name can't be taken for anything else, and that a size is its whole word's number and unit, or two of those for a `minmax`, is finite and has no minus sign.
 
 - Which characters a name may have, how each unit is spelled, and that each way to write a size is accepted. That a size reads back is tried on generated floats, with every unit, and with floors.
 - Which error is reported when a text has several, and the position and wording of each error that isn't about a shape. tests/plain.tests is a slow, separate parser, and `parse` is compared with it on about 20,000 short texts and on generated ones.
@@ -167,4 +196,5 @@ The proofs share the code's idea of which words are names and sizes. They show t
 - Reading the words of a placement, and which error a refused one gets. Each form with `from` or `to` is tried on generated grids, and every run of up to five words from a small vocabulary is compared with the table above.
 - The order of `areas`, `nested` and `boxes`, that `line_names` lists each name once and in its order, and how `draw` lines up its columns.
 - How long each unit is, that shares are in proportion, that a floor applies only where its share falls short, which way an edge rounds, and which of several drawings is reported as too small. tests/plain_measuring.tests is a slow, separate version in exact fractions, and `measure` is compared with it on generated layouts, and on numbers from 1e-310 to 1e308.
-- Speed, on drawings with millions of cells that are accepted, refused or measured, and on one that's 5,000 deep (test/large.stet).
+- That areas are in reading order after a change, that the drawings keep their order, and which name, outline and cell a refused one reports. tests/plain_changing.tests writes into a table of cells, and changes are compared with it for every area and placement on a 4 by 4 grid, and in runs on generated layouts.
+- Speed, on drawings with millions of cells that are accepted, refused, measured or changed, and on one that's 5,000 deep (test/large.stet).

@@ -1,5 +1,5 @@
 // A program that uses the package. It lays out a dashboard, places a dialog on it, measures it,
-// and shows what a mistake in a drawing looks like.
+// changes it, and shows what a mistake in a drawing looks like.
 import gridareas { Grid }
 
 const dashboard = """
@@ -30,6 +30,9 @@ fn main() {
   Console.print("\nAt 1000 by 600:")
   for path, box in measured.boxes() { Console.print("  {path} is {box}") }
   Console.print("\nDrawn out again:\n{layout.draw()}")
+
+  changed = layout.with_name("logo", "row -1, column 1").with_name_inside("main", "chart", "legend")
+  Console.print("With a logo, and no legend:\n{changed.draw()}")
 
   _ = gridareas.parse("head head\nhead main") catch e { Console.print("A mistake: {e}") }
 }
