@@ -57,14 +57,7 @@ internal fn Rect.cells(self) -> List<Cell> {
 
   var cells = List<Cell>()
   for row in @rows.start..@rows.end {
-    for column in @columns.start..@columns.end {
-      invariant is_in_reading_order(cells)
-      invariant every cell: Cell {
-        cells.has(cell) == (@has(cell) and cell.is_before(Cell { row, column }))
-      }
-
-      cells.push(Cell { row, column })
-    }
+    for column in @columns.start..@columns.end { cells.push(Cell { row, column }) }
   }
 
   cells

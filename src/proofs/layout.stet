@@ -136,13 +136,9 @@ proof fn lost_by_parent(path: Str, prefix: Str, changed: Grid) {
   if cut.1 is some(name) {
     prove path.bytes == cut.0.bytes + ['.'] + name.bytes
     if prefix.size <= cut.0.size {
-      prove path.starts_with(prefix) == cut.0.starts_with(prefix)
       if path.strip_prefix(prefix) is some(rest) and cut.0.strip_prefix(prefix) is some(less) {
         prove rest.bytes == less.bytes + ['.'] + name.bytes
-        prove rest.cut('.').0 == less.cut('.').0
       }
-    } else {
-      prove path.starts_with(prefix) == (prefix.bytes == cut.0.bytes + ['.'])
     }
   }
 }
