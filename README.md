@@ -154,9 +154,9 @@ The claims on `parse` are in gridareas.stet, and src/meaning.stet defines their 
 
 **Parsing**
 - If a text is accepted, each name's area is exactly the cells where it's written, with repeats written out, and no name is left out. Each row and column has the size that's written for it. That goes for every nested drawing too, and there are no grids but those.
-- If it's refused for its shape, the name in the error really fills no rectangle. The error's line and column are those of the word that made its cell, counting characters. That cell is a hole in the rectangle that the error gives, or a stray outside it. The rectangle begins at the name's first cell, and reaches as far right as the name goes on from there, and as far down, at least to the error's row.
-- The search for such a cell gives the first in reading order. That `parse` puts it ahead of mistakes further down is only tested.
-- A text is accepted just if it's well formed and describes some layout. The one exception is the error for `max_expansion`, and only a text with a count over 1 can get that.
+- If a text is refused for a name's shape, that name really fills no rectangle. The error gives a rectangle that begins at the name's first cell, and a cell that breaks it: one inside that lacks the name, or one outside that has it. The error's line and column are those of that cell's word, counting characters.
+- The search for such a cell finds the first in reading order. That `parse` reports it ahead of mistakes further down is only tested.
+- A text that breaks a rule of drawings is refused, and any other is accepted, unless it's refused for `max_expansion`. Only a text with a count over 1 can get that error.
 
 **Every layout**
 - Areas and empty cells cover each cell of a grid exactly once, and nothing lies outside.
@@ -168,22 +168,23 @@ The claims on `parse` are in gridareas.stet, and src/meaning.stet defines their 
 
 **Placing**
 - Every placement that's accepted is inside the grid.
-- Once its words have been read, a placement is accepted just if it fits, and lands on the lines that it asks for. An axis that it leaves out is the shortest span that holds the areas that it names, or the whole grid if it names none.
+- A placement that fits is accepted, and lands on the lines that it asks for. An axis that it leaves out is the shortest span that holds the areas that it names, or the whole grid if it names none. Reading the placement's words is only tested.
 
 **Measuring**
-- No area's box leaves the box that holds it, and no two areas of one drawing overlap. That's proved of `box`. That `boxes` lists the same ones is only tested.
-- Every drawing is measured, the outermost in the whole size and each other in its area's box. Its first track starts at its edge, and neighboring tracks are exactly one gap apart. With a share above 0, the last track ends on the far edge.
-- A fixed size of whole pixels gets exactly that many, and a floor of whole pixels at least that many. Turning a size's number and unit into pixels is only tested.
-- A placement on a drawing has a box just if its grid accepts it. The box runs from its first tracks to its last, inside that drawing's box.
-- A measurement is refused for a setting just if one is out of range. An axis is too small just if its gaps, fixed sizes and floors, added up and rounded, exceed its length. That the error names the right setting or drawing is only tested.
+- No box that `box` gives leaves the box that holds it, and no two of one drawing overlap. That `box` gives each area the box of its own cells, and that `boxes` lists the same ones, is only tested.
+- Every drawing is measured: the outermost in the width and height that you gave, and a nested one in its area's box. Its first track starts at its edge, and neighboring tracks are exactly one gap apart.
+- With a share above 0, the last track ends on the far edge. A fixed size of whole pixels gets exactly that many, and a floor of whole pixels at least that many. Turning a size such as `auto` or `2cm` into a share or a length is only tested.
+- A placement has a box exactly when its grid accepts it. The box runs from its first tracks to its last, inside that drawing's box.
+- A measurement is refused for a setting exactly when one is out of range.
+- Dividing one axis fails exactly when its gaps, fixed sizes and floors, added up and rounded, exceed its length. That `measure` accepts every layout whose axes all fit is only tested, and so is what its errors report.
 
 **Changing**
 - After a change, every cell of the placement has the name, or is empty for a dot, and every other cell of that drawing has what it had. Its rows, columns and sizes are as they were. All that's proved of every layout holds of the result.
 - Each area that remains keeps its drawing, no drawing is added, and no other drawing changes.
-- A change is refused for its path just if that has no drawing, and then for its placement just if `place` refuses that. Otherwise it's refused only for a word that's neither a name nor dots, or for a name that really would fill no rectangle. The error's cell would then lack that name, though every rectangle around the name's cells holds it.
+- A change is refused if its path has no drawing, or else if `place` refuses its placement. Otherwise it's refused only for a word that's neither a name nor dots, or for a name that really would fill no rectangle. That last error points to a cell that would be a gap in the name's shape.
 
 **Crashes**
-- `parse`, `place`, a change and a layout's `draw` always end, and never panic. No index or sum in the package can go wrong, and no rule is left to a check at run time. The proofs say nothing about time or memory.
+- `parse`, `place`, a change and a layout's `draw` always end, and never panic. No index or sum in the package can go wrong. The proofs say nothing about time or memory.
 - `measure`, `box` and placing on a measurement always end too. They never panic, provided that the standard library gives a positive float's decimal digits, which is checked on every call.
 
 ## What's only tested
@@ -195,6 +196,6 @@ The proofs share the code's idea of which words are names, dots and sizes. They 
 - That repeats are refused just when they go over `max_expansion`. It's tried on generated drawings, against their size when they're written out.
 - Reading the words of a placement, and which error a refused one gets. Each form with `from` or `to` is tried on generated grids, and every run of up to five words from a small vocabulary is compared with the table above.
 - The order of `areas`, `nested` and `boxes`, that `line_names` lists each name once and in its order, and how `draw` lines up its columns.
-- How long each unit is, that shares are in proportion, that a floor applies only where its share falls short, which way an edge rounds, and which of several drawings is reported as too small. tests/plain_measuring.tests is a slow, separate version in exact fractions, and `measure` is compared with it on generated layouts, and on numbers from 1e-310 to 1e308.
+- That a layout that fits is measured, and that each area gets its own box. How long each unit is, that shares are in proportion, that a floor applies only where its share falls short, which way an edge rounds, and which of several drawings is reported as too small. tests/plain_measuring.tests is a slow, separate version in exact fractions, and `measure` is compared with it on generated layouts, and on numbers from 1e-310 to 1e308.
 - That areas are in reading order after a change, that the drawings keep their order, and which name, outline and cell a refused one reports. tests/plain_changing.tests writes into a table of cells, and changes are compared with it for every area and placement on a 4 by 4 grid, and in runs on generated layouts.
 - Speed, on drawings with millions of cells that are accepted, refused, measured or changed, and on one that's 5,000 deep (test/large.stet).
