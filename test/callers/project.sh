@@ -17,6 +17,17 @@ expect_release() {
   cat > src/main.stet
   stet check --fix
   stet release
-  out/app > "$scratch/printed"
+  out/main > "$scratch/printed"
   printf '%s\n' "$@" | diff - "$scratch/printed"
+}
+
+# Releases a program that makes these calls, given as lines of calls.txt. That file has each call in
+# README.md's table, then " => ", and then what it prints.
+expect_calls() {
+  {
+    printf '%s\n' 'import local/gridareas' '' 'fn main() {'
+    printf '%s\n' '  layout = gridareas.parse("100px 1fr\nside main\n. main\nmain:\nchart legend")'
+    printf '%s\n' "$1" | sed 's/\(.*\) => .*/  Console.print("{\1}")/'
+    echo '}'
+  } | expect_release "$(printf '%s\n' "$1" | sed 's/.* => //')"
 }
