@@ -4,7 +4,7 @@ part of grid
 // Areas that have just the cells that a change gives them meet Grid's claims.
 proof fn areas_are_sound(grid: Grid, written: Str?, cells: Rect, areas: Map<Text, Rect>) {
   require is_within(cells, grid.row_sizes.size, grid.column_sizes.size)
-  require if written is some(name) { is_area_name(name) }
+  require if written is some(name) { name.size <= Size.max_items() and is_area_name(name) }
   require every name: Text { grid.is_area_after(written, cells, name, areas.get(name)) }
 
   claim every name, rect in areas {

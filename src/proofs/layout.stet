@@ -118,6 +118,7 @@ proof fn same_area(lines: [Words], a: Grid, b: Grid, name: Str) {
 
 // A path is lost just if its own area is gone from the changed grid, or its parent is lost.
 proof fn lost_by_parent(path: Str, prefix: Str, changed: Grid) {
+  require path.size <= Size.max_items(), prefix.size <= Size.max_items()
   require prefix.size == 0 or prefix.bytes[prefix.size - 1] == '.'
 
   spec cut = path.cut_last('.')

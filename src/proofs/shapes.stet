@@ -11,19 +11,19 @@ proof fn only_rectangle(picture: Picture, name: Str, outline: Rect, rect: Rect) 
   left = outline.columns.start
 
   // The cells on both sides of the outline's four edges fix the rectangle's edges.
-  look_at(picture, name, rect, top, left)
-  look_at(picture, name, rect, top - 1, left)
-  look_at(picture, name, rect, top, left - 1)
-  look_at(picture, name, rect, outline.rows.end - 1, left)
-  look_at(picture, name, rect, outline.rows.end, left)
-  look_at(picture, name, rect, top, outline.columns.end - 1)
-  look_at(picture, name, rect, top, outline.columns.end)
+  look_at(picture, name, rect, Cell { row: top, column: left })
+  look_at(picture, name, rect, Cell { row: top - 1, column: left })
+  look_at(picture, name, rect, Cell { row: top, column: left - 1 })
+  look_at(picture, name, rect, Cell { row: outline.rows.end - 1, column: left })
+  look_at(picture, name, rect, Cell { row: outline.rows.end, column: left })
+  look_at(picture, name, rect, Cell { row: top, column: outline.columns.end - 1 })
+  look_at(picture, name, rect, Cell { row: top, column: outline.columns.end })
 }
 
-proof fn look_at(picture: Picture, name: Str, rect: Rect, row: Int, column: Int) {
+proof fn look_at(picture: Picture, name: Str, rect: Rect, cell: Cell) {
   require picture.fills(name, rect)
 
-  claim picture.holds(Cell { row, column }, name) == rect.has(Cell { row, column })
+  claim picture.holds(cell, name) == rect.has(cell)
 }
 
 // Each area is its name's outline, and `first_hole` is the first hole in any of them.

@@ -2,6 +2,8 @@
 part of words
 
 proof fn name_is_plain(text: Str) {
+  require text.size <= Size.max_items()
+
   claim if text.chars.all(continues_name) {
     every byte in text.bytes { not is_punctuation(byte) }
   }
