@@ -166,4 +166,7 @@ spec fn is_punctuation(c: Int) -> Bool {
   c is ' ' | '\t' | '\r' | '\n' | '#' | '*' | ':' | '.' | ',' | '('
 }
 
-pub spec fn is_area_name(text: Str) -> Bool { is_name(text) and text != "auto" }
+// No area is named after one of CSS's sizes.
+pub spec fn is_area_name(text: Str) -> Bool {
+  is_name(text) and text is not "auto" | "min-content" | "max-content"
+}

@@ -60,12 +60,14 @@ table Word  | text: Str {
   floor     | "minmax(9px,1fr)"
   bad_floor | "minmax(9px,"
   starred   | "minmax(2*9px,1fr)"
+  css_only  | "max-content"
 }
 
 test "every short line agrees with the plain version" {
   words = [each(Word.all), each(Word.all), each(Word.all)].map(word => word.text).join(" ")
   compare("{words}\nb*3")
   compare("b*3\n{words}")
+  compare("b*3\n{words}\nc*3")
 }
 
 // The names are one to four bytes long, so a column that counted bytes would be wrong.

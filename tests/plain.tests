@@ -98,7 +98,7 @@ fn read_drawing(start: Token, lines: [List<Token>]) -> Drawing {
     }
 
     var mistakes = List<Mistake>(), written = List<Token>()
-    if is_ruler and (ruler is not none or 0 < at < lines.size - 1) {
+    if is_ruler and not line.any(is_css_only) and (ruler is not none or 0 < at < lines.size - 1) {
       mistakes.push(mistake(line[0], 0, "misplaced_column_sizes"))
     }
 
@@ -172,6 +172,7 @@ fn fault(token: Token, may_be_size: Bool) -> Text? {
   is_good_size = word == "auto" or word.strip_suffix("fr")?.to_u64() is not none or is_floor(word)
   if word.starts_with("minmax(") and not is_good_size { return "bad_size" }
   if word.is_empty() or count(token) < 1 { return "bad_count" }
+  if is_css_only(token) { return "bad_size" }
   if may_be_size {
     return if is_good_size { none } else { "bad_size" }
   }
@@ -196,7 +197,10 @@ fn is_size(token: Token) -> Bool {
   stem(token) == "auto"
     or stem(token).get(0) is some('0'..='9')
     or token.word.starts_with("minmax(")
+    or is_css_only(token)
 }
+
+fn is_css_only(token: Token) -> Bool { ["min-content", "max-content"].has(stem(token)) }
 
 fn is_floor(word: Str) -> Bool {
   inner = word.strip_prefix("minmax(")?.strip_suffix("fr)") else return false
