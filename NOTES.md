@@ -29,6 +29,7 @@
 - A size's number is kept as the nearest 64-bit float, so `1.50fr` is drawn as `1.5fr`.
 - `draw` leaves an edge bare if all of its sizes are `auto`, and doesn't widen a column for a word that's over 40 characters wide.
 - A word that begins `minmax(` and isn't a floor is a bad size even in the middle of a row, where `3d` is a bad name.
+- `min-content` and `max-content` are a `:bad_size` anywhere in a line, and a line that has one is never said to be column sizes that are out of place. With a bad count, as in `min-content*0`, it's the count that's reported.
 - `minmax(1px,1fr)*0` is a bad count, as `1fr*0` is, and not a bad size. A line's first word that ends in `:` is a heading, even if it begins `minmax(`.
 - When the gaps alone don't fit, a `%` is 0, and never negative, so the error says that the drawing needs its gaps and its other sizes.
 - A number is measured as the decimal that `draw` writes for it, so `2.54cm` is exactly an inch, and `0.1px*5` ends on exactly half a pixel.

@@ -48,7 +48,7 @@ Each line is a row, and spaces or tabs separate its cells. A line ends at LF, CR
 
 | Write | For |
 |-|-|
-| `head`, `front-end`, `图表` | A cell of that area. A name has letters, combining marks, digits, `_` and `-`, and begins with a letter or `_`. `auto` is a size, and can't be a name. |
+| `head`, `front-end`, `图表` | A cell of that area. A name has letters, combining marks, digits, `_` and `-`, and begins with a letter or `_`. `auto`, `min-content` and `max-content` can't be names. |
 | `.` or `....` | One empty cell |
 | `200px 1fr` on a line of their own | The columns' sizes, one for each, above or below the rows |
 | `60px head head` or `head head 60px` | A row's size. Any size that's left out is `auto`. |
@@ -56,7 +56,7 @@ Each line is a row, and spaces or tabs separate its cells. A line ends at LF, CR
 | `1fr*3 side main` | That row, three times |
 | `main:` on a line of its own | The drawing inside `main`, which runs to the next heading. It has its own names, sizes and lines. `main.chart:` goes a level deeper. |
 
-A size is `auto`, or a number from 0 up, alone or with one of `fr % px pt mm cm in em rem ch vw vh`. It may also be a share with a floor, as in `minmax(150px,1fr)`, which is one word with a fixed size first and an `fr` second.
+A size is `auto`, or a number from 0 up, alone or with one of `fr % px pt mm cm in em rem ch vw vh`. It may also be a share with a floor, as in `minmax(150px,1fr)`, which is one word with a fixed size first and an `fr` second. CSS's `min-content` and `max-content` aren't supported, and are refused.
 
 Every name has to fill one solid rectangle. If one doesn't, as in `head head` above `head main`, the error points to a cell that breaks it:
 

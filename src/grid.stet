@@ -8,7 +8,7 @@ import ./problems { ChangeError }
 import ./reshaping { Hole, grown, shrunk }
 import ./resolving { lands_on, resolve }
 import ./shapes { Flaw, Picture, find_areas }
-import ./sizes { TrackSize }
+import ./sizes { TrackSize, looks_like_size }
 import ./words { is_area_name, is_dots, is_name }
 
 // The sizes are listed from the top and from the left. Areas and empty cells are in reading order.
@@ -215,7 +215,7 @@ internal fn Grid.with_name(self, name: Str, placement: Str) -> Grid
 // Returns none for dots.
 fn read_name(word: Str) -> Str? fails ChangeError {
   if is_dots(word) { return none }
-  if not is_name(word) or word == "auto" { fail :bad_name(word) }
+  if not is_name(word) or looks_like_size(word) { fail :bad_name(word) }
   word
 }
 

@@ -18,7 +18,7 @@ pub spec fn copies(word: Word) -> Int {
 }
 
 pub spec fn is_meant_as_size(word: Word) -> Bool {
-  stem(word) == "auto"
+  stem(word) is "auto" | "min-content" | "max-content"
     or stem(word).bytes is ['0'..='9', ..] | ['.', '0'..='9', ..]
     or stem(word).starts_with("minmax(")
 }

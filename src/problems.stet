@@ -1,7 +1,7 @@
 // Why a drawing or a change is refused, and where.
 import ./reshaping { Hole }
 import ./shapes { Flaw }
-import ./sizes { looks_like_minmax }
+import ./sizes { is_unsupported_size, looks_like_minmax }
 import ./words { Word, quoted }
 
 // The line and the column are in the text, and not in the grid. Both count from 1, and the column
@@ -40,6 +40,8 @@ Problem is Shown {
       :bad_name(word) => "{quoted(word)} isn't a name, a size or dots"
       :bad_size(word) if looks_like_minmax(word) =>
         "{quoted(word)} isn't a fixed size and then an fr, in one word such as minmax(150px,1fr)"
+      :bad_size(word) if is_unsupported_size(word) =>
+        "the size {quoted(word)} isn't supported, so use one such as auto, 1fr, 200px or 25%"
       :bad_size(word) => "{quoted(word)} isn't a size, such as auto, 1fr, 200px or 25%"
       :bad_count(word) => "{quoted(word)} isn't a word with a count of 1 or more, such as head*3"
       :too_many_repeats(limit) =>
@@ -74,6 +76,8 @@ ChangeError is Shown {
   fn text(self) -> Text {
     match self {
       :bad_name("auto") => "'auto' is a size, and can't be a name"
+      :bad_name(word) if is_unsupported_size(word) =>
+        "{quoted(word)} is a size in CSS, and can't be a name"
       :bad_name(word) => "{quoted(word)} isn't a name, such as side, or a dot"
       :not_a_rectangle(Hole { name, cell, outline }) =>
         "{quoted(name)} wouldn't be one rectangle: it would span {outline}, but not have {cell}"

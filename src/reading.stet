@@ -12,7 +12,7 @@ import ./meaning {
 import ./problems { Mismatch, ParseError, error_at }
 import ./repeats { Budget, Run, find_run, read_run }
 import ./shapes { Flaw, Picture, a_flaw_is_real }
-import ./sizes { TrackSize, looks_like_minmax, looks_like_size, parse_size }
+import ./sizes { TrackSize, is_unsupported_size, looks_like_minmax, looks_like_size, parse_size }
 import ./words { Word, Words, is_area_name, is_dots, is_name }
 
 // A line of cells, which stands for `count` rows. `runs` leaves out the row's size.
@@ -82,7 +82,12 @@ fn Draft.read_line(edit self, words: Words, is_on_edge: Bool, edit budget: Budge
   claim if fails error and may_follow(old @lines, words, is_on_edge) { is_over_limit(words, error) }
 
   if words.all(is_size) {
-    if @ruler is not none or not is_on_edge { fail error_at(words[0], :misplaced_column_sizes) }
+    // A size that isn't supported would be wrong on any line, so `read_ruler` reports it.
+    is_misplaced = @ruler is not none or not is_on_edge
+    if is_misplaced and not words.any(word => is_unsupported_size(word.text.cut('*').0)) {
+      fail error_at(words[0], :misplaced_column_sizes)
+    }
+
     ruler = read_ruler(words, edit budget)
     if @rows.first() is some(first) { ruler.check_fits(first) }
     @ruler = ruler
@@ -234,7 +239,10 @@ fn read_cell(word: Word) -> Str? fails ParseError {
 
   if is_dots(word.text) { return none }
   if parse_size(word.text) is not none { fail error_at(word, :misplaced_size(word.text)) }
-  if looks_like_minmax(word.text) { fail error_at(word, :bad_size(word.text)) }
+  if looks_like_minmax(word.text) or is_unsupported_size(word.text) {
+    fail error_at(word, :bad_size(word.text))
+  }
+
   if not is_name(word.text) { fail error_at(word, :bad_name(word.text)) }
   word.text
 }

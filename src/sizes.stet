@@ -45,8 +45,11 @@ const unit_characters = ascii_set_where(c => c is 'a'..='z' | '%')
 
 // Whether a word is meant as a size, even if it's a bad one. No name is.
 pub fn looks_like_size(word: Str) -> Bool {
-  word == "auto" or looks_like_amount(word) or looks_like_minmax(word)
+  word == "auto" or is_unsupported_size(word) or looks_like_amount(word) or looks_like_minmax(word)
 }
+
+// CSS sizes these tracks by what's in them, which a layout doesn't know.
+pub fn is_unsupported_size(word: Str) -> Bool { word is "min-content" | "max-content" }
 
 fn looks_like_amount(word: Str) -> Bool { word.trim_prefix(".").get(0) is some('0'..='9') }
 

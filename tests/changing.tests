@@ -84,6 +84,8 @@ test "a name that a drawing couldn't have is refused, whatever the shape" {
     == "'{name}' isn't a name, such as side, or a dot"
   expect refusal(page, "a\n", "side") == `'a\u{000a}' isn't a name, such as side, or a dot`
   expect refusal(page, "auto", "side") == "'auto' is a size, and can't be a name"
+  expect refusal(page, "max-content", "side")
+    == "'max-content' is a size in CSS, and can't be a name"
 }
 
 test "a change that would break a rectangle is refused, and the error points to a cell" {
