@@ -1,0 +1,15 @@
+// A comment hides only the rest of its own line, and never a part of a word.
+import gridareas { ParseError, parse }
+import ./helpers { refusal }
+
+test refusal {
+  "panel#1 panel#2\npanel#3 panel#4" => "line 1, column 1: 'panel#1' isn't a name, a size or dots"
+  "go c# rust"                       => "line 1, column 4: 'c#' isn't a name, a size or dots"
+  "a b#note"                         => "line 1, column 3: 'b#note' isn't a name, a size or dots"
+}
+
+test "a # begins a comment at the start of a line, or after a space or a tab" {
+  blank = each(" ", "\t")
+  layout = parse("{each("", "\u{feff}")}#top\na b{blank}#c d\na b{blank}# x#y")
+  expect layout == parse("a b\na b")
+}
