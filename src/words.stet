@@ -132,7 +132,11 @@ pub spec fn between_blanks(text: [u8]) -> [[u8]] {
   text.split_where(is_blank).filter(part => part.size > 0)
 }
 
-pub spec fn words_in(line: [u8]) -> [[u8]] { between_blanks(line.cut('#').0) }
+// A line's whole words, up to the first that begins with a #.
+pub spec fn words_in(line: [u8]) -> [[u8]] {
+  all = between_blanks(line)
+  all[..all.find_where(word => word.starts_with("#")) else all.size]
+}
 
 pub spec fn texts_of(words: [Word]) -> [[u8]] { words.map(word => word.text.bytes) }
 

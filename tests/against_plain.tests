@@ -61,6 +61,8 @@ table Word  | text: Str {
   bad_floor | "minmax(9px,"
   starred   | "minmax(2*9px,1fr)"
   css_only  | "max-content"
+  hashed    | "a#a"
+  comment   | "#a"
 }
 
 test "every short line agrees with the plain version" {
@@ -91,7 +93,7 @@ table Break | text: Str {
   mac       | "\r"
   mixed     | " # a\r\r\n# a\n\r"
   blank     | "\n \n\t"
-  comment   | "# é a\n  # 1fr\n "
+  comment   | "\t# é a\n  # 1fr\n "
 }
 
 type Few = Int where 1 <= it <= 3

@@ -13,3 +13,14 @@ test "a # begins a comment at the start of a line, or after a space or a tab" {
   layout = parse("{each("", "\u{feff}")}#top\na b{blank}#c d\na b{blank}# x#y")
   expect layout == parse("a b\na b")
 }
+
+test "a # after any character of any word is refused, just as a $ is" {
+  text = "1.5fr minmax(9px,1fr)*2 auto\nauto*2 a b*2 ..\nb:\nc 9"
+  expect refusal(text) == "accepted"
+
+  at = each(1..=text.size)
+  if text[at - 1] is ' ' | '\n' { return }
+  message = refusal("{text[..at]}#{text[at..]}")
+  expect message != "accepted"
+  expect message == refusal("{text[..at]}${text[at..]}").replace("$", "#")
+}

@@ -76,7 +76,7 @@ test "a planned layout parses to its plan, and reads back the same" (plan: Layou
 }
 
 test "comments and line endings don't change a layout" (plan: LayoutPlan, mix: u8) {
-  comment = each("", "#", " # a b")
+  comment = each("", " #", "\t#a", " # a b")
   endings: List<Text> = ["\n", "\r\n", "\r"]
   var text = ""
   for at, line in plan.text().lines() {

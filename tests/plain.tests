@@ -70,7 +70,7 @@ fn tokens(text: Str) -> List<List<Token>> {
   var is_in_word = false, is_in_comment = false
   unmarked = text.trim_prefix("\u{feff}")
   for c in "{unmarked.replace("\r\n", "\n").replace("\r", "\n")}\n".chars {
-    is_in_comment = c == '#' or (is_in_comment and c != '\n')
+    is_in_comment = (c == '#' and not is_in_word) or (is_in_comment and c != '\n')
     was_in_word = is_in_word
     is_in_word = not is_in_comment and c is not ' ' | '\t' | '\n'
     if is_in_word and not was_in_word { found.push(Token { word: "", line, column }) }
