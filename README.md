@@ -44,7 +44,7 @@ demo/main.stet is a longer program.
 
 ## Drawings
 
-Each line is a row, and spaces or tabs separate its cells. A line ends at LF, CR LF or CR. Blank lines and indentation don't matter, and `#` begins a comment.
+Each line is a row, and spaces or tabs separate its cells. A line ends at LF, CR LF or CR. Blank lines and indentation don't matter. A `#` begins a comment at the start of a line, or after a space or a tab. Anywhere else it's part of its word, so `panel#1` and `a b#note` are refused.
 
 | Write | For |
 |-|-|

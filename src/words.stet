@@ -12,7 +12,7 @@ pub type Words = List<Word> where it.size >= 1
 const blanks = ascii_set(" \t")
 const line_ends = ascii_set("\r\n")
 
-// Returns the words of each line that has any. A # begins a comment.
+// Returns the words of each line that has any. A word that begins with # begins a comment.
 pub fn lines_of_words(text: Str) -> List<Words> {
   // No word is lost, made up or moved, and each knows where it is.
   claim result.map(words => texts_of(words))
@@ -60,21 +60,22 @@ fn split_lines(text: Str) -> List<Str> {
 fn words_on(line: Str, number: Int) -> List<Word> {
   claim are_words_on(line, number, result)
 
-  code = line.cut('#').0
   var words = List<Word>(), at = 0, column = 1
   loop {
-    invariant column == code.bytes[..at].char_count() + 1 and column <= at + 1
-    invariant texts_of(words) + between_blanks(code.bytes[at..]) == between_blanks(code)
+    invariant column == line.bytes[..at].char_count() + 1 and column <= at + 1
+    invariant texts_of(words) + between_blanks(line.bytes[at..]) == between_blanks(line)
+    invariant every word in texts_of(words) { not word.starts_with("#") }
     invariant are_words_before(line, number, words, column)
-    decreases code.size - at
+    decreases line.size - at
 
-    end = at + code[at..].find_in_or_end(blanks)
-    text = code[at..end]
-    proof first_word(code.bytes[at..], end - at)
-    proof char_counts_add(code.bytes[..at], text)
-    prove line.bytes[..at] == code.bytes[..at] and appears_at(line, text, at)
+    end = at + line[at..].find_in_or_end(blanks)
+    text = line[at..end]
+    proof first_word(line.bytes[at..], end - at)
+    proof char_counts_add(line.bytes[..at], text)
+    if text.starts_with("#") { return words }
+    prove appears_at(line, text, at)
     if not text.is_empty() { words.push(Word { text, line: number, column }) }
-    if end == code.size { return words }
+    if end == line.size { return words }
     column += text.char_count() + 1
     at = end + 1
   }

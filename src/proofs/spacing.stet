@@ -80,6 +80,17 @@ proof fn one_line(line: [u8]) {
 
   prove (line + ['\n']).find_where(is_line_end) == line.size
   prove lines_in(line + ['\n']) == [line]
+  no_part_has_hash(line)
+  prove words_in(line) == between_blanks(line)
+}
+
+proof fn no_part_has_hash(line: [u8]) {
+  require not line.has('#')
+  decreases line.size
+
+  claim every part in line.split_where(is_blank) { not part.has('#') }
+
+  if line.find_where(is_blank) is some(end) { no_part_has_hash(line[end + 1..]) }
 }
 
 proof fn one_word(word: [u8]) {
