@@ -24,3 +24,15 @@ test "a # after any character of any word is refused, just as a $ is" {
   expect message != "accepted"
   expect message == refusal("{text[..at]}${text[at..]}").replace("$", "#")
 }
+
+test "a comment can't hide a row behind a character that shows as a line break" {
+  expect refusal("a b # top\u{2028}c d")
+    == `line 1, column 10: a comment can't have '\u{2028}', which may show as a line break`
+  expect refusal("a b\n# note\u{c}c d")
+    == `line 2, column 7: a comment can't have '\u{000c}', which may show as a line break`
+  expect parse("a b a\n# note\u{c}c d") fails ParseError {
+    line: 1,
+    column: 5,
+    problem: :not_a_rectangle(_),
+  }
+}

@@ -80,6 +80,7 @@ proof fn one_line(line: [u8]) {
 
   prove (line + ['\n']).find_where(is_line_end) == line.size
   prove lines_in(line + ['\n']) == [line]
+
   no_part_has_hash(line)
   prove words_in(line) == between_blanks(line)
 }
