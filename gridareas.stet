@@ -62,6 +62,9 @@ pub fn parse(text: Str, max_expansion: Size = default_max_expansion) -> Layout f
   // Only a well-formed text is accepted, so no word, size or drawing is passed over.
   claim if succeeds { meaning.spells(words.lines_of_words(text), result) }
 
+  // No comment in it hides what an editor would show as another line.
+  claim if succeeds { not words.hides_a_break(text) }
+
   // If it's refused for its shape, the name really isn't a rectangle, and the error's line and
   // column are those of the word for a cell that breaks it.
   claim if fails error {

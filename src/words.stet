@@ -139,6 +139,14 @@ pub spec fn words_in(line: [u8]) -> [[u8]] {
   all[..all.find_where(word => word.starts_with("#")) else all.size]
 }
 
+// Something that shows as a line break comes after a # on its line.
+pub spec fn hides_a_break(text: [u8]) -> Bool {
+  any line in lines_in(unmarked(text)) {
+    line.cut('#').1 is some(rest)
+      and any code in utf8_chars(rest) { code is 0x0b | 0x0c | 0x85 | 0x2028 | 0x2029 }
+  }
+}
+
 pub spec fn texts_of(words: [Word]) -> [[u8]] { words.map(word => word.text.bytes) }
 
 spec fn are_words_on(line: [u8], number: Int, words: [Word]) -> Bool {

@@ -46,6 +46,22 @@ test "every short run of headings agrees with the plain version" {
   compare_all("a\n", lines, each(0..5))
 }
 
+test "every short text with a break in a comment agrees with the plain version" {
+  lines: List<Text> = [
+    "#\u{c}b",
+    "b #\u{85}",
+    "b c b #\u{b}",
+    "1fr #\u{2028}b",
+    "a: #\u{2029}b",
+    "a.b: #\u{c}",
+    "a:",
+    "a.b:\nc",
+    "a",
+    "b,",
+  ]
+  compare_all(each("", "a\n"), lines, each(1..5))
+}
+
 table Word  | text: Str {
   name      | "a"
   names     | "é*2"

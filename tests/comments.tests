@@ -1,5 +1,6 @@
 // A comment hides only the rest of its own line, and never a part of a word.
 import gridareas { ParseError, parse }
+import unicode
 import ./helpers { refusal }
 
 test refusal {
@@ -35,4 +36,64 @@ test "a comment can't hide a row behind a character that shows as a line break" 
     column: 5,
     problem: :not_a_rectangle(_),
   }
+}
+
+// Whether Unicode says that a line has to break after this character.
+fn breaks_line(c: Char) -> Bool {
+  c is '\n'..='\r' | '\u{85}' or unicode.category(c) is :line_separator | :paragraph_separator
+}
+
+test "a comment may have any character, but none that breaks a line hides what follows it" {
+  for code in 0..0x110000 {
+    c = Char.of(u32(code)) else continue
+    rows = parse("a # é{c}b").grid.count(:row) catch e {
+      expect breaks_line(c) and e.line == 1 and e.column == 6
+      expect "{e}".contains("'\\u\{{code.hex(4)}}'")
+      continue
+    }
+
+    expect (c, rows) == (c, if breaks_line(c) { 2 } else { 1 })
+  }
+}
+
+// Each ~ stands for the character.
+test "the error points to the first such character, if nothing before it is wrong" {
+  (text, line, column) = each(
+    ("\u{feff}#~~\na", 1, 2),
+    ("a\r\n\r# 图~\n#~\nb,", 3, 4),
+    ("1fr 1fr #~\na b", 1, 10),
+    ("a b 1fr #~", 1, 10),
+    ("a b\n1fr 1fr\n#~", 3, 2),
+    ("a\na: #~\nb", 2, 5),
+    ("a #~\na:\nb,", 1, 4),
+
+    // These would be refused further up, for lacking just what the comment hides.
+    ("#~a b", 1, 2),
+    ("1fr #~a", 1, 6),
+    ("a\na:\n#~b", 3, 2),
+    ("a\na.b:\nc\na:\nd #~b", 5, 4),
+  )
+
+  mark = each("\u{b}", "\u{c}", "\u{85}", "\u{2028}", "\u{2029}")
+  expect refusal(text.replace("~", mark)).starts_with("line {line}, column {column}: a comment")
+}
+
+test "a mistake before such a character is still the one that's reported" {
+  text = each(
+    "a b, #~",
+    "a b# #~",
+    "a b#~c",
+    "a~b #~",
+    "a b a #~",
+    "a b\nc #~",
+    "1fr\na b #~",
+    "a\nb: #~\nc",
+    "a\na: b #~\nc",
+    "a b\na:\nb: #~\nc",
+    "a\na.b:\nc\na:\nd\na.d: #~\ne",
+  )
+
+  message = refusal(text.replace("~", "\u{2028}"))
+  expect message != "accepted" and not message.contains("a comment can't")
+  expect message == refusal(text.replace(" #~", "").replace("~", "\u{2028}"))
 }

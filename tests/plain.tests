@@ -20,7 +20,8 @@ data Drawing {
 // Describes each grid of a text, or else the first mistake.
 pub fn plain_outcome(text: Str) -> Text {
   var sections: List<List<List<Token>>> = [[[Token { word: ":", line: 1, column: 1 }]]]
-  for line in tokens(text) {
+  (lines, breaks) = tokens(text)
+  for line in lines {
     if line[0].word.ends_with(":") { sections.push([]) }
     sections[sections.size - 1].push(line)
   }
@@ -34,6 +35,13 @@ pub fn plain_outcome(text: Str) -> Text {
     } else if paths[..at].has(paths[at]) {
       drawings[at].mistakes.push(mistake(heading[0], -1, "drawn_twice"))
     }
+  }
+
+  // A break in a comment is the last mistake on its line, and may be hiding its drawing's rows.
+  for token in breaks {
+    at = sections.find_last_where(section => section[0][0].line <= token.line) else panic("line 0")
+    drawings[at].mistakes.retain(each => each.kind != "no_rows")
+    drawings[at].mistakes.push(mistake(token, Int.max_value(), "break_in_comment"))
   }
 
   var mistakes = drawings.flat_map(drawing => drawing.mistakes)
@@ -65,9 +73,10 @@ pub fn plain_outcome(text: Str) -> Text {
     .join("\n")
 }
 
-fn tokens(text: Str) -> List<List<Token>> {
+// Returns each line's words, and the characters in comments that show as line breaks.
+fn tokens(text: Str) -> (List<List<Token>>, List<Token>) {
   var lines = List<List<Token>>(), found = List<Token>(), line = 1, column = 1
-  var is_in_word = false, is_in_comment = false
+  var is_in_word = false, is_in_comment = false, breaks = List<Token>()
   unmarked = text.trim_prefix("\u{feff}")
   for c in "{unmarked.replace("\r\n", "\n").replace("\r", "\n")}\n".chars {
     is_in_comment = (c == '#' and not is_in_word) or (is_in_comment and c != '\n')
@@ -75,6 +84,10 @@ fn tokens(text: Str) -> List<List<Token>> {
     is_in_word = not is_in_comment and c is not ' ' | '\t' | '\n'
     if is_in_word and not was_in_word { found.push(Token { word: "", line, column }) }
     if is_in_word { found[found.size - 1].word.push_char(c) }
+    if is_in_comment and Int(c) is 0x0b | 0x0c | 0x85 | 0x2028 | 0x2029 {
+      breaks.push(Token { word: "{c}", line, column })
+    }
+
     column += 1
     if c == '\n' {
       if not found.is_empty() { lines.push(replace(edit found, [])) }
@@ -82,7 +95,7 @@ fn tokens(text: Str) -> List<List<Token>> {
     }
   }
 
-  lines
+  (lines, breaks)
 }
 
 fn read_drawing(start: Token, lines: [List<Token>]) -> Drawing {
