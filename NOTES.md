@@ -15,6 +15,8 @@
 8. A fixed size of whole pixels gets exactly that many, and a floor of whole pixels at least that many.
 9. After a change, every cell of the placement has what I asked for, and every other cell of that drawing has what it had.
 10. That drawing's rows, columns and sizes stay as they were.
+11. A program that imports the package can be released, whichever of its calls it makes.
+12. A comment hides only the rest of its own line, and never a part of a word.
 
 ## Other rules
 - Names are compared exactly. Case matters, and so does how an accented letter is encoded, or an invisible mark such as U+FE0F.
@@ -22,9 +24,9 @@
 - A name may end in `-start` or `-end`. After `from` or `to` a word is always a line, and anywhere else it's an area, so the two can't be confused.
 - A nested drawing has its own tracks, and doesn't share its parent's. A placement can name only the areas of the grid that it's resolved on.
 - Nested drawings may come in any order, and an area holds at most one.
-- Only one error in a text is reported, and it's on the first line that's wrong. On that line, column sizes that are out of place come first, then the leftmost bad word, then the line's length, and then the leftmost cell that breaks a rectangle. A count on a row's size is charged to `max_expansion` after that row's words are read.
+- Only one error in a text is reported, and it's on the first line that's wrong. On that line, column sizes that are out of place come first, then the leftmost bad word, then the line's length, then the leftmost cell that breaks a rectangle, and last its comment. A count on a row's size is charged to `max_expansion` after that row's words are read.
 - A line isn't blamed for disagreeing with a part that can't be read. So column sizes aren't compared with a row that has a bad word, a heading isn't looked up in a drawing that's refused, and a drawing with a bad line isn't said to have no rows. But column sizes with a line above and a line below are out of place even if the one below can't be read, as with the mistyped heading `main :`.
-- Only LF and CR end a line. A form feed or a Unicode line separator is refused, except in a comment, where it's part of the comment.
+- A comment with a character that may show as a line break is a `:break_in_comment`. That refuses the drawing that the comment is in, which runs from its heading's line down to the next heading. A line with only such a comment still isn't a row, so it doesn't put column sizes out of place, or stop a rectangle.
 - A name's rectangle is taken from its first cell in reading order, so if that cell is the mistake, the error points to a later one, and gives both. If a line further down can't be read, the rectangle stops above it.
 - A size's number is kept as the nearest 64-bit float, so `1.50fr` is drawn as `1.5fr`.
 - `draw` leaves an edge bare if all of its sizes are `auto`, and doesn't widen a column for a word that's over 40 characters wide.

@@ -44,7 +44,7 @@ demo/main.stet is a longer program.
 
 ## Drawings
 
-Each line is a row, and spaces or tabs separate its cells. A line ends at LF, CR LF or CR. Blank lines and indentation don't matter. A `#` begins a comment at the start of a line, or after a space or a tab. Anywhere else it's part of its word, so `panel#1` and `a b#note` are refused.
+Each line is a row, and spaces or tabs separate its cells. A line ends at LF, CR LF or CR. Blank lines and indentation don't matter. A `#` begins a comment at the start of a line, or after a space or a tab. Anywhere else it's part of its word, so `panel#1` and `a b#note` are refused. U+000B, U+000C, U+0085, U+2028 and U+2029 may show as line breaks, but don't end a line, and are refused even in a comment.
 
 | Write | For |
 |-|-|
@@ -156,6 +156,7 @@ The claims on `parse` are in gridareas.stet, and src/meaning.stet defines their 
 - If a text is accepted, each name's area is exactly the cells where it's written, with repeats written out, and no name is left out. Each row and column has the size that's written for it. That goes for every nested drawing too, and there are no grids but those.
 - If a text is refused for a name's shape, that name really fills no rectangle. The error gives a rectangle that begins at the name's first cell, and a cell that breaks it: one inside that lacks the name, or one outside that has it. The error's line and column are those of that cell's word, counting characters.
 - The search for such a cell finds the first in reading order. That `parse` reports it ahead of mistakes further down is only tested.
+- A comment begins only at a word that begins with `#`, so it never cuts a word short. No comment in a text that's accepted has U+000B, U+000C, U+0085, U+2028 or U+2029.
 - A text that breaks a rule of drawings is refused, and any other is accepted, unless it's refused for `max_expansion`. Only a text with a count over 1 can get that error.
 
 **Every layout**

@@ -72,7 +72,9 @@ pub fn parse(text: Str, max_expansion: Size = default_max_expansion) -> Layout f
   }
 
   // A good text is accepted, unless its repeats go over max_expansion.
-  claim if fails error { meaning.is_fair(words.lines_of_words(text), error) }
+  claim if fails error {
+    meaning.is_fair(words.lines_of_words(text), error) or words.hides_a_break(text)
+  }
 
   layout.read_layout(text, max_expansion)
 }

@@ -13,7 +13,9 @@ const widest_column = 40
 
 pub fn draw_grid(grid: Grid, indent: Str) -> Text {
   claim is_whole_lines(result)
-  claim if is_spaces(indent) and sizes_read_back(grid) { is_table_of(grid, word_table(result)) }
+  claim if is_spaces(indent) and sizes_read_back(grid) {
+    is_table_of(grid, word_table(result)) and not result.has('#')
+  }
 
   aligned(table_of(grid), indent)
 }
@@ -91,7 +93,7 @@ fn has_sizes(sizes: [TrackSize]) -> Bool { sizes.any(size => size is not :auto) 
 fn aligned(table: [List<Text>], indent: Str) -> Text {
   claim is_whole_lines(result)
   claim if is_spaces(indent) and every words in table { is_a_line(words) } {
-    word_table(result) == table.map(words => kept(words))
+    word_table(result) == table.map(words => kept(words)) and not result.has('#')
   }
 
   var widths = List<Int>()
@@ -106,7 +108,7 @@ fn aligned(table: [List<Text>], indent: Str) -> Text {
   var text = ""
   for index, words in table {
     invariant if is_spaces(indent) and every each in table { is_a_line(each) } {
-      word_table(text) == table[..index].map(each => kept(each))
+      word_table(text) == table[..index].map(each => kept(each)) and not text.has('#')
     }
 
     add_line(edit text, indent, words, widths)
@@ -122,6 +124,7 @@ fn add_line(edit text: Text, indent: Str, words: [Text], widths: [Int]) {
   claim is_whole_lines(text)
   claim if is_spaces(indent) and is_a_line(words) {
     word_table(text) == word_table(old text) + [kept(words)]
+      and text.has('#') == (old text).has('#')
   }
 
   proof spacing.word_is_added([], [], indent)

@@ -1,6 +1,7 @@
 // A whole drawing, with the drawings inside its areas.
 part proofs/layout, proofs/layout_text
 
+import ./comments { are_by_line, breaks_in_comments }
 import ./drawing { draw_grid, is_table_of, ruler_height, sizes_read_back }
 import ./geometry { Cell, is_in_reading_order }
 import ./grid { Grid }
@@ -17,7 +18,9 @@ import ./proofs/spacing { is_unbroken, is_whole_lines, word_table }
 import ./reading { read_grid }
 import ./repeats { Budget }
 import ./settings { Settings }
-import ./words { Word, Words, is_name, is_one_word, lines_in, lines_of_words, unmarked, words_in }
+import ./words {
+  Word, Words, hides_a_break, is_name, is_one_word, lines_in, lines_of_words, unmarked, words_in,
+}
 
 // `grid` is the outermost drawing. `nested` has all of the others, in the order they were written,
 // each under its area's path, such as "main" or "main.chart". Being flat, it can hold any depth.
@@ -42,7 +45,9 @@ pub fn Layout.draw(self) -> Text {
     invariant every each, _ in @nested { paths.has(each) != _rest.has(each) }
 
     // The text so far has the outermost grid, and a section for each path that's done.
-    invariant if @sizes_read_back() { @is_written_in(word_table(text), paths) }
+    invariant if @sizes_read_back() {
+      @is_written_in(word_table(text), paths) and not text.has('#')
+    }
 
     inner = draw_grid(grid, "  ")
     proof if @sizes_read_back() { section_is_added(self, paths, text, path, inner) }
@@ -184,12 +189,13 @@ spec fn Layout.keeps_drawings_of(self, before: Layout, changed: Str?) -> Bool {
 pub fn read_layout(text: Str, max_expansion: Size) -> Layout fails ParseError {
   claim if succeeds { spells(lines_of_words(text), result) }
   claim if fails error { is_true_of_a_drawing(lines_of_words(text), error) }
-  claim if fails error { is_fair(lines_of_words(text), error) }
+  claim if succeeds { not hides_a_break(text) }
+  claim if fails error { is_fair(lines_of_words(text), error) or hides_a_break(text) }
 
   lines = lines_of_words(text)
+  breaks = breaks_in_comments(text)
   var budget = Budget.new(max_expansion)
-  proof refusals_are_fair(lines, 0)
-  grid = read_grid(drawing_at(lines, 0), Word { text: "", line: 1, column: 1 }, edit budget)
+  grid = read_drawing(lines, 0, Word { text: "", line: 1, column: 1 }, breaks, edit budget)
 
   // Reading goes on past an error, since a heading above it may depend on a drawing below it.
   var nested = Map<Text, Grid>(), refused = Set<Text>(), first_error: ParseError? = none
@@ -200,11 +206,13 @@ pub fn read_layout(text: Str, max_expansion: Size) -> Layout fails ParseError {
 
     // The error that's waiting already meets this function's claims.
     invariant if first_error is some(error) {
-      is_true_of_a_drawing(lines, error) and is_fair(lines, error)
+      is_true_of_a_drawing(lines, error) and (is_fair(lines, error) or breaks.size > 0)
     }
 
+    invariant first_error is not none or are_under_headings_from(lines, at, breaks)
+
     heading = heading_of(words) else continue
-    nested[heading.text] = read_nested(lines, at, heading, nested, edit budget) catch e {
+    nested[heading.text] = read_nested(lines, at, heading, nested, breaks, edit budget) catch e {
       refused.add(heading.text)
       if first_error is none { first_error = e }
       continue
@@ -217,7 +225,7 @@ pub fn read_layout(text: Str, max_expansion: Size) -> Layout fails ParseError {
     }
 
     heading = heading_of(words) else continue
-    if first_error is some(e) and e.line <= heading.line { break }
+    if first_error is some(e) and (e.line, e.column) <= (heading.line, heading.column) { break }
     (parent, name) = heading.text.cut_last('.')
     if name is not none and refused.has(parent) { continue }
     if not has_area(grid, nested, heading.text) {
@@ -227,7 +235,14 @@ pub fn read_layout(text: Str, max_expansion: Size) -> Layout fails ParseError {
   }
 
   if first_error is some(e) { fail e }
-  Layout { grid, nested }
+
+  // Every break is in some drawing, and none of those was refused.
+  prove if breaks.size > 0 { is_under_a_heading(lines, lines.size, breaks[0].line) }
+  prove breaks.is_empty()
+
+  layout = Layout { grid, nested }
+  proof every_section_is_read(lines, layout, refused)
+  layout
 }
 
 // Returns a heading without its colon, or none if the line isn't meant as a heading.
@@ -253,9 +268,11 @@ fn read_nested(
   at: Size,
   heading: Word,
   nested: Map<Text, Grid>,
+  breaks: [ParseError],
   edit budget: Budget,
 ) -> Grid fails ParseError {
   require at < lines.size
+  proved require are_by_line(breaks)
   proved require path_of(lines[at]) == heading.text
   proved require if nested.has(heading.text) {
     lines[..at].any(line => path_of(line) == heading.text)
@@ -267,15 +284,56 @@ fn read_nested(
       and lines[at].size == 1
       and is_path(heading.text)
       and not nested.has(heading.text)
+      and are_outside(lines, at + 1, heading.line, breaks)
   }
 
-  claim if fails error { is_true_of_a_drawing(lines, error) and is_fair(lines, error) }
+  claim if fails error {
+    is_true_of_a_drawing(lines, error) and (is_fair(lines, error) or breaks.size > 0)
+  }
 
-  proof refusals_are_fair(lines, at + 1)
   path = heading.text
   if lines[at].size > 1 or not is_path(path) { fail error_at(heading, :bad_heading) }
   if nested.has(path) { fail error_at(heading, :drawn_twice(path)) }
-  read_grid(drawing_at(lines, at + 1), heading, edit budget)
+  read_drawing(lines, at + 1, heading, breaks, edit budget)
+}
+
+// Reads the drawing that begins at `lines[start]`. Its comments are those from its heading's line
+// down to the next heading, and it's refused if one of them has any of the `breaks`.
+fn read_drawing(
+  lines: [Words],
+  start: Size,
+  heading: Word,
+  breaks: [ParseError],
+  edit budget: Budget,
+) -> Grid fails ParseError {
+  require start <= lines.size
+  proved require start == 0 or path_of(lines[start - 1]) is not none
+  proved require are_by_line(breaks)
+
+  claim if succeeds {
+    draws(lines_from(lines, start), result)
+      and is_well_formed(lines_from(lines, start))
+      and are_outside(lines, start, heading.line, breaks)
+  }
+
+  claim if fails error {
+    is_true_of_a_drawing(lines, error) and (is_fair(lines, error) or breaks.size > 0)
+  }
+
+  proof refusals_are_fair(lines, start)
+  drawing = drawing_at(lines, start)
+  next_heading = lines.get(start + drawing.size)
+  hidden = breaks.get(breaks.partition_point(each => each.line < heading.line))
+  if hidden is some(first) and not (next_heading is some(next) and next[0].line <= first.line) {
+    // A mistake before the break comes first. But the comment may be hiding the drawing's rows.
+    _ = read_grid(drawing, heading, edit budget) catch e {
+      if e.line <= first.line and e.problem is not :no_rows { fail e }
+    }
+
+    fail first
+  }
+
+  read_grid(drawing, heading, edit budget)
 }
 
 fn is_path(text: Str) -> Bool { text.split('.').all(is_name) }

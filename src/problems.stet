@@ -24,6 +24,7 @@ pub type Problem =
   | bad_heading
   | no_such_area(Text)
   | drawn_twice(Text)
+  | break_in_comment(Char)
 
 internal fn error_at(word: Word, take problem: Problem) -> ParseError {
   ParseError { line: word.line, column: word.column, problem }
@@ -66,6 +67,8 @@ Problem is Shown {
         "a heading is an area's path and a colon, alone on a line, such as main.chart:"
       :no_such_area(path) => "there's no area {quoted(path)} to hold this drawing"
       :drawn_twice(path) => "{quoted(path)} already holds a drawing"
+      :break_in_comment(mark) =>
+        "a comment can't have {quoted("{mark}")}, which may show as a line break"
     }
   }
 }

@@ -39,7 +39,7 @@ pub fn lines_of_words(text: Str) -> List<Words> {
 }
 
 // A line ends at LF, CR LF or CR. `Str.lines` knows only the first two.
-fn split_lines(text: Str) -> List<Str> {
+pub fn split_lines(text: Str) -> List<Str> {
   claim result.map(line => line.bytes) == lines_in(text)
 
   var lines = List<Str>(), rest = text
@@ -139,12 +139,14 @@ pub spec fn words_in(line: [u8]) -> [[u8]] {
   all[..all.find_where(word => word.starts_with("#")) else all.size]
 }
 
-// Something that shows as a line break comes after a # on its line.
 pub spec fn hides_a_break(text: [u8]) -> Bool {
-  any line in lines_in(unmarked(text)) {
-    line.cut('#').1 is some(rest)
-      and any code in utf8_chars(rest) { code is 0x0b | 0x0c | 0x85 | 0x2028 | 0x2029 }
-  }
+  lines_in(unmarked(text)).any(line => has_hidden_break(line))
+}
+
+// Something that an editor may show as a line break comes after a #.
+pub spec fn has_hidden_break(line: [u8]) -> Bool {
+  line.cut('#').1 is some(rest)
+    and any code in utf8_chars(rest) { code is 0x0b | 0x0c | 0x85 | 0x2028 | 0x2029 }
 }
 
 pub spec fn texts_of(words: [Word]) -> [[u8]] { words.map(word => word.text.bytes) }

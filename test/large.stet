@@ -35,6 +35,10 @@ fn refuse_large_ones() {
 
   nested = List.filled_by(250_000, at => "a.n{at}:\nb c b\n").join("")
   refuse("a flaw in every drawing", "a\n{nested}a:\nb,", 3, "not_a_rectangle")
+
+  hidden = List.filled_by(250_000, at => "a.n{at}:\nb # \u{2028}c\n").join("")
+  refuse("a break in every drawing", "a\n{hidden}a:\nb,", 3, "break_in_comment")
+  refuse("a break after a long comment", "a #{"é".repeat(5_000_000)}\u{c}", 1, "break_in_comment")
 }
 
 // The area at `path` should have this x and width, in a layout that's a million pixels wide.

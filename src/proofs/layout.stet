@@ -30,6 +30,31 @@ spec fn are_good_sections_before(lines: [Words], next: Int) -> Bool {
   }
 }
 
+proof fn every_section_is_read(lines: [Words], layout: Layout, refused: Set<Text>) {
+  require draws(lines_from(lines, 0), layout.grid), is_well_formed(lines_from(lines, 0))
+  require has_drawings_before(lines, lines.size, layout.nested, refused), refused.is_empty()
+  require are_good_sections_before(lines, lines.size)
+
+  claim spells(lines, layout)
+}
+
+// Each break is above line `top` of the text, or else under a heading after `lines[start]`.
+spec fn are_outside(lines: [Words], start: Int, top: Int, breaks: [ParseError]) -> Bool {
+  every each in breaks {
+    each.line < top or is_under_a_heading(lines, start, each.line)
+  }
+}
+
+spec fn are_under_headings_from(lines: [Words], start: Int, breaks: [ParseError]) -> Bool {
+  every each in breaks { is_under_a_heading(lines, start, each.line) }
+}
+
+spec fn is_under_a_heading(lines: [Words], start: Int, line: Int) -> Bool {
+  any at in 0..lines.size {
+    start <= at and path_of(lines[at]) is not none and lines[at][0].line <= line
+  }
+}
+
 // What `read_grid` claims of its errors is enough, for any drawing of a text.
 proof fn refusals_are_fair(lines: [Words], start: Int) {
   require start == 0 or (1 <= start <= lines.size and path_of(lines[start - 1]) is not none)

@@ -5,11 +5,11 @@ pub spec fn Layout.sizes_read_back(self) -> Bool {
   sizes_read_back(@grid) and every _, grid in @nested { sizes_read_back(grid) }
 }
 
-// Any words that the text splits into spell the layout, and have no counts.
+// Any words that the text splits into spell the layout, and have no counts. It has no comments.
 pub spec fn Layout.is_drawn_as(self, text: [u8]) -> Bool {
   opaque
 
-  not text.starts_with("\u{feff}") and every lines: List<Words> {
+  not text.starts_with("\u{feff}") and not text.has('#') and every lines: List<Words> {
     if table_in(lines) == word_table(text) { spells(lines, self) and has_no_counts(lines) }
   }
 }
@@ -59,6 +59,8 @@ proof fn section_is_added(layout: Layout, paths: [Text], text: [u8], path: Text,
     word_table(text + ['\n'] + path.bytes + [':', '\n'] + drawing),
     paths + [path],
   )
+
+  claim not path.has('#')
 
   heading = path.bytes + [':']
   heading_is_unbroken(path)
@@ -123,7 +125,7 @@ proof fn first_word_has_no_mark(layout: Layout, table: [[[u8]]], paths: [Text]) 
 }
 
 pub proof fn text_is_complete(layout: Layout, text: [u8], paths: [Text]) {
-  require layout.is_written_in(word_table(text), paths)
+  require layout.is_written_in(word_table(text), paths), not text.has('#')
   require every path, _ in layout.nested { paths.has(path) }
 
   claim layout.is_drawn_as(text)
@@ -182,9 +184,14 @@ pub proof fn drawn_text_is_read(layout: Layout, text: Str, lines: List<Words>) {
 
   claim spells(lines, layout)
   claim every error: ParseError { not is_fair(lines, error) }
+  claim not hides_a_break(text)
 
   prove unmarked(text) == text.bytes
   prove table_in(lines) == word_table(text)
+
+  unfold layout.is_drawn_as(text)
+  prove spells(lines, layout) and has_no_counts(lines)
+  spacing.no_line_has_hash(text)
 }
 
 // The layout that has just this grid.

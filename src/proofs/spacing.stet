@@ -85,6 +85,18 @@ proof fn one_line(line: [u8]) {
   prove words_in(line) == between_blanks(line)
 }
 
+pub proof fn no_line_has_hash(text: [u8]) {
+  require not text.has('#')
+  decreases text.size
+
+  claim every line in lines_in(text) { not line.has('#') }
+
+  if text.find_where(is_line_end) is some(end) {
+    next = if text[end..] is ['\r', '\n', ..] { end + 2 } else { end + 1 }
+    no_line_has_hash(text[next..])
+  }
+}
+
 proof fn no_part_has_hash(line: [u8]) {
   require not line.has('#')
   decreases line.size
