@@ -1,5 +1,6 @@
 // Unicode has a few letters that show as nothing, and people paste them as blanks.
-import gridareas { parse }
+import gridareas { Layout, parse }
+import unicode
 import ./helpers { refusal }
 
 test "a blank letter isn't an area" {
@@ -12,4 +13,25 @@ test "a change refuses a name that has one" {
 
 test "other Korean letters make names" {
   expect parse("머리 본문").grid.areas.keys() == ["머리", "본문"]
+}
+
+fn is_drawn(name: Str) -> Bool {
+  (parse(name).grid.areas.keys() catch _ { [] }) == [name]
+}
+
+fn is_written(layout: Layout, name: Str) -> Bool {
+  (layout.with_name(name, "a").grid.areas.keys() catch _ { [] }) == [name]
+}
+
+// Unicode lists the characters that show as nothing, and calls them default ignorable.
+test "a name may have any letter that can be seen, and no other" {
+  layout = parse("a")
+  for code in 0..0x110000 {
+    c = Char.of(u32(code)) else continue
+    if not unicode.is_letter(c) { continue }
+    is_seen = not unicode.is_default_ignorable(c)
+    for name in ["{c}", "x{c}"] {
+      expect (name, is_drawn(name), is_written(layout, name)) == (name, is_seen, is_seen)
+    }
+  }
 }
