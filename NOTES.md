@@ -21,6 +21,7 @@
 ## Other rules
 - Names are compared exactly. Case matters, and so does how an accented letter is encoded, or an invisible mark such as U+FE0F.
 - A name can't have a joiner (U+200C, U+200D) or a middle dot (`·`, `・`).
+- A heading or a placement that has a blank letter, or names `auto`, `min-content` or `max-content`, is refused as an area or a line that doesn't exist.
 - A name may end in `-start` or `-end`. After `from` or `to` a word is always a line, and anywhere else it's an area, so the two can't be confused.
 - A nested drawing has its own tracks, and doesn't share its parent's. A placement can name only the areas of the grid that it's resolved on.
 - Nested drawings may come in any order, and an area holds at most one.

@@ -48,7 +48,7 @@ Each line is a row, and spaces or tabs separate its cells. A line ends at LF, CR
 
 | Write | For |
 |-|-|
-| `head`, `front-end`, `图表` | A cell of that area. A name has letters, combining marks, digits, `_` and `-`, and begins with a letter or `_`. `auto`, `min-content` and `max-content` can't be names. |
+| `head`, `front-end`, `图表` | A cell of that area. A name has letters, combining marks, digits, `_` and `-`, and begins with a letter or `_`. It can't have the blank letters U+115F, U+1160, U+3164 and U+FFA0. `auto`, `min-content` and `max-content` can't be names. |
 | `.` or `....` | One empty cell |
 | `200px 1fr` on a line of their own | The columns' sizes, one for each, above or below the rows |
 | `60px head head` or `head head 60px` | A row's size. Any size that's left out is `auto`. |

@@ -19,7 +19,8 @@ import ./reading { read_grid }
 import ./repeats { Budget }
 import ./settings { Settings }
 import ./words {
-  Word, Words, hides_a_break, is_name, is_one_word, lines_in, lines_of_words, unmarked, words_in,
+  Word, Words, hides_a_break, looks_like_name, is_one_word, lines_in, lines_of_words, unmarked,
+  words_in,
 }
 
 // `grid` is the outermost drawing. `nested` has all of the others, in the order they were written,
@@ -336,7 +337,7 @@ fn read_drawing(
   read_grid(drawing, heading, edit budget)
 }
 
-fn is_path(text: Str) -> Bool { text.split('.').all(is_name) }
+fn is_path(text: Str) -> Bool { text.split('.').all(looks_like_name) }
 
 fn has_area(outermost: Grid, nested: Map<Text, Grid>, path: Str) -> Bool {
   claim if not path.has('.') { result == outermost.areas.has(path) }

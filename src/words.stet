@@ -85,6 +85,15 @@ fn words_on(line: Str, number: Int) -> List<Word> {
 pub fn is_dots(text: Str) -> Bool { not text.is_empty() and text.bytes.all(byte => byte == '.') }
 
 pub fn is_name(text: Str) -> Bool {
+  looks_like_name(text) and not text.chars.any(is_blank_letter)
+}
+
+// The Hangul fillers are letters, but show as nothing.
+fn is_blank_letter(c: Char) -> Bool { c is '\u{115f}' | '\u{1160}' | '\u{3164}' | '\u{ffa0}' }
+
+// A heading or a placement needs only this of a word, since it's then looked up among the areas. If
+// it has a blank letter, the error that there's no such area spells that out.
+pub fn looks_like_name(text: Str) -> Bool {
   claim if result { is_plain_word(text) }
 
   proof name_is_plain(text)

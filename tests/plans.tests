@@ -35,7 +35,8 @@ fn Name.text(self) -> Text {
   match self {
     :odd(at) => odd_names[Int(at) % odd_names.size]
     :spelled(chars) => {
-      name = chars.filter(c => unicode.is_letter(c)).map(c => "{c}").join("")
+      letters = chars.filter(c => unicode.is_letter(c) and not unicode.is_default_ignorable(c))
+      name = letters.map(c => "{c}").join("")
       if name.is_empty() or name == "auto" { "_{name}" } else { name }
     }
   }
