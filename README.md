@@ -48,10 +48,10 @@ Each line is a row, and spaces or tabs separate its cells. A line ends at LF, CR
 
 | Write | For |
 |-|-|
-| `head`, `front-end`, `图表` | A cell of that area. A name has letters, combining marks, digits, `_` and `-`, and begins with a letter or `_`. It can't have the blank letters U+115F, U+1160, U+3164 and U+FFA0. `auto`, `min-content` and `max-content` can't be names. |
+| `head`, `front-end`, `图表` | A cell of that area. A name has letters, combining marks, digits, `_` and `-`, and begins with a letter or `_`. It can't have an enclosing mark, such as U+20DD, or the blank letters U+115F, U+1160, U+3164 and U+FFA0. `auto`, `min-content` and `max-content` can't be names. |
 | `.` or `....` | One empty cell |
 | `200px 1fr` on a line of their own | The columns' sizes, one for each, above or below the rows |
-| `60px head head` or `head head 60px` | A row's size. Any size that's left out is `auto`. |
+| `60px head head` or `head head 60px` | A row's size. Any size that's left out is `auto`. A bare number at either end of a row is its size, so `60 px head` has an area named `px`. |
 | `head*3`, `.*2`, `1fr*4` | That cell or column size, so many times |
 | `1fr*3 side main` | That row, three times |
 | `main:` on a line of its own | The drawing inside `main`, which runs to the next heading. It has its own names, sizes and lines. `main.chart:` goes a level deeper. |
@@ -101,6 +101,8 @@ If a drawing's gaps, fixed sizes and floors, added up and rounded, exceed its le
     the columns of 'main' need 310px, and have 290px
 
 Of several, the error is for the least deeply nested, then the first in the text, and columns before rows.
+
+So percentages that total over 100 are refused once the drawing is long enough: `16.67%*6` is measured at a width of 2,499, and refused at 2,500. Write equal parts with `fr`, as in `1fr*6`.
 
 ## Changing
 
@@ -192,11 +194,12 @@ The claims on `parse` are in gridareas.stet, and src/meaning.stet defines their 
 
 The proofs share the code's idea of which words are names, dots and sizes. They show that a name can't be taken for anything else, and that a size is its whole word's number and unit, or two of those for a `minmax`, is finite and has no minus sign.
 
-- Which characters a name may have, how each unit is spelled, and that each way to write a size is accepted. That a size reads back is tried on generated floats, with every unit, and with floors.
-- Which error is reported when a text has several, and the position and wording of each error that isn't about a shape. tests/plain.tests is a slow, separate parser, and `parse` is compared with it on about 20,000 short texts and on generated ones.
+- Which characters a name may have (every letter in Unicode is tried), how each unit is spelled, and that each way to write a size is accepted. That a size reads back is tried on generated floats, with every unit, and with floors.
+- Which error is reported when a text has several, and the position and wording of each error that isn't about a shape. tests/plain.tests is a slow, separate parser, and `parse` is compared with it on about 50,000 short texts and on generated ones.
 - That repeats are refused just when they go over `max_expansion`. It's tried on generated drawings, against their size when they're written out.
 - Reading the words of a placement, and which error a refused one gets. Each form with `from` or `to` is tried on generated grids, and every run of up to five words from a small vocabulary is compared with the table above.
 - The order of `areas`, `nested` and `boxes`, that `line_names` lists each name once and in its order, and how `draw` lines up its columns.
 - That a layout that fits is measured, and that each area gets its own box. How long each unit is, that shares are in proportion, that a floor applies only where its share falls short, which way an edge rounds, and which of several drawings is reported as too small. tests/plain_measuring.tests is a slow, separate version in exact fractions, and `measure` is compared with it on generated layouts, and on numbers from 1e-310 to 1e308.
 - That areas are in reading order after a change, that the drawings keep their order, and which name, outline and cell a refused one reports. tests/plain_changing.tests writes into a table of cells, and changes are compared with it for every area and placement on a 4 by 4 grid, and in runs on generated layouts.
+- That a program which imports the package can be released. The scripts in test/ release README.md's first example and a program that makes every call, and slow/release_each_call.sh releases one for each call.
 - Speed, on drawings with millions of cells that are accepted, refused, measured or changed, and on one that's 5,000 deep (test/large.stet).

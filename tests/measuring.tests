@@ -146,3 +146,9 @@ test "each setting is from 0 to 1,000,000, and the first that isn't is named" {
 
   expect value is 0 | 1_000_000
 }
+
+test "percentages that total over 100 are refused once the drawing is long enough" {
+  layout = parse("16.67%*6\na b c d e f")
+  expect layout.measure(2499, 100).boxes().size == 6
+  expect layout.measure(2500, 100) fails :too_small(_)
+}

@@ -22,6 +22,10 @@ test "sizes go along any edge, and a row without one is auto" {
   expect grid.areas == parse("a a\nb c").grid.areas
 }
 
+test "a bare number at the end of a row is its size, even beside a unit" {
+  expect parse("60 px head\n40 px foot").grid.areas.keys() == ["px", "head", "foot"]
+}
+
 test "a comment doesn't hide the rows after a carriage return" {
   expect parse("head head # The top\rside main").grid == parse("head head\nside main").grid
 }
@@ -120,13 +124,15 @@ test "a name has letters, digits, _ and -, and begins with a letter or _" {
   }
 }
 
-// These are a letter, a digit, two combining marks, two symbols, punctuation and a space.
+// These are a letter, a digit, two combining marks, an enclosing one, two symbols, punctuation and
+// a space.
 test "outside ASCII, digits and combining marks may follow a name's first letter" {
   (c, may_begin, may_follow) = each(
     ('ß', true, true),
     ('٣', false, true),
     ('\u{301}', false, true),
     ('\u{93e}', false, true),
+    ('\u{20dd}', false, false),
     ('│', false, false),
     ('€', false, false),
     ('，', false, false),
