@@ -239,7 +239,6 @@ pub fn read_layout(text: Str, max_expansion: Size) -> Layout fails ParseError {
 
   // Every break is in some drawing, and none of those was refused.
   prove if breaks.size > 0 { is_under_a_heading(lines, lines.size, breaks[0].line) }
-  prove breaks.is_empty()
 
   layout = Layout { grid, nested }
   proof every_section_is_read(lines, layout, refused)

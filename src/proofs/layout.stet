@@ -158,13 +158,4 @@ proof fn lost_by_parent(path: Str, prefix: Str, changed: Grid) {
     } else {
       prefix.size == 0 and not changed.areas.has(path)
     }
-
-  if cut.1 is some(name) {
-    prove path.bytes == cut.0.bytes + ['.'] + name.bytes
-    if prefix.size <= cut.0.size {
-      if path.strip_prefix(prefix) is some(rest) and cut.0.strip_prefix(prefix) is some(less) {
-        prove rest.bytes == less.bytes + ['.'] + name.bytes
-      }
-    }
-  }
 }

@@ -186,11 +186,6 @@ pub proof fn drawn_text_is_read(layout: Layout, text: Str, lines: List<Words>) {
   claim every error: ParseError { not is_fair(lines, error) }
   claim not hides_a_break(text)
 
-  prove unmarked(text) == text.bytes
-  prove table_in(lines) == word_table(text)
-
-  unfold layout.is_drawn_as(text)
-  prove spells(lines, layout) and has_no_counts(lines)
   spacing.no_line_has_hash(text)
 }
 

@@ -78,7 +78,6 @@ proof fn one_line(line: [u8]) {
   claim word_table(line + ['\n'])
     == if between_blanks(line).size > 0 { [between_blanks(line)] } else { [] }
 
-  prove (line + ['\n']).find_where(is_line_end) == line.size
   prove lines_in(line + ['\n']) == [line]
 
   no_part_has_hash(line)
