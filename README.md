@@ -102,7 +102,7 @@ If a drawing's gaps, fixed sizes and floors, added up and rounded, exceed its le
 
 Of several, the error is for the least deeply nested, then the first in the text, and columns before rows.
 
-So percentages that total over 100 are refused once the drawing is long enough: `16.67%*6` is measured at a width of 2,499, and refused at 2,500. Write equal parts with `fr`, as in `1fr*6`.
+Percentages that total over 100 are refused once the drawing is long enough: `16.67%*6` is measured at a width of 2,499, and refused at 2,500. Write equal parts with `fr`, as in `1fr*6`.
 
 ## Changing
 

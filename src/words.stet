@@ -85,6 +85,8 @@ fn words_on(line: Str, number: Int) -> List<Word> {
 pub fn is_dots(text: Str) -> Bool { not text.is_empty() and text.bytes.all(byte => byte == '.') }
 
 pub fn is_name(text: Str) -> Bool {
+  claim if result { is_plain_word(text) }
+
   looks_like_name(text) and not text.chars.any(is_blank_letter)
 }
 
