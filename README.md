@@ -48,7 +48,7 @@ Each line is a row, and spaces or tabs separate its cells. A line ends at LF, CR
 
 | Write | For |
 |-|-|
-| `head`, `front-end`, `图表` | A cell of that area. A name has letters, combining marks, digits, `_` and `-`, and begins with a letter or `_`. It can't have an enclosing mark, such as U+20DD, or the blank letters U+115F, U+1160, U+3164 and U+FFA0. `auto`, `min-content` and `max-content` can't be names. |
+| `head`, `front-end`, `图表` | A cell of that area. A name has letters, combining marks, digits, `_` and `-`, and begins with a letter or `_`. It can't have an enclosing mark, such as U+20DD, a joiner (U+200C, U+200D), a middle dot (`·`, `・`), or the blank letters U+115F, U+1160, U+3164 and U+FFA0. `auto`, `min-content` and `max-content` can't be names. |
 | `.` or `....` | One empty cell |
 | `200px 1fr` on a line of their own | The columns' sizes, one for each, above or below the rows |
 | `60px head head` or `head head 60px` | A row's size. Any size that's left out is `auto`. A bare number at either end of a row is its size, so `60 px head` has an area named `px`. |
@@ -78,7 +78,7 @@ Rows, columns and lines count from 1, so column 1 lies between lines 1 and 2. A 
 | `rows from head-end span 2` | Any of those, for rows. Without `row` or `rows`, it's for columns. |
 | `rows side, columns from 2 to -1` | Both axes |
 
-If you give only one axis, the other covers the areas that you named, or the whole grid if you named none. A placement may overlap areas. It's refused if it reaches outside the grid, or doesn't end after it starts.
+If you give only one axis, the other covers the areas that you named, or the whole grid if you named none. A placement can name only the areas of the grid that it's resolved on, and may overlap them. It's refused if it reaches outside the grid, or doesn't end after it starts.
 
 ## Measuring
 
@@ -119,7 +119,7 @@ changed = layout
 Console.print("{changed.grid.areas["side"]}")  // row 2, columns 1-2
 ```
 
-The placement is resolved on the drawing as it was before the change. A name that the drawing already has keeps its other cells, and rows, columns and sizes never change. An area that remains keeps the drawing inside it. **One that gives up all of its cells is gone, with its line names and every drawing inside it.**
+The placement is resolved on the drawing as it was before the change. A name that the drawing already has keeps its other cells, and rows, columns and sizes never change. An area that remains keeps the drawing inside it. **One that gives up all of its cells is gone, with its line names and every drawing inside it,** even if a new name takes exactly the same cells. The drawings that remain keep their order.
 
 A change is refused for a path with no drawing, a bad placement, a name that a drawing couldn't have, or if any name would no longer fill one rectangle, as with `logo` at `row 1, column 2`:
 
