@@ -1,4 +1,4 @@
-import gridareas { Cell, Layout, NoDrawing, parse }
+import gridareas { Cell, Layout, NoDrawing, PixelBox, parse }
 import ./helpers { areas_of }
 
 const page = """
@@ -55,12 +55,32 @@ test "a placement is resolved before the change, and an area that remains keeps 
   expect box(changed, "main.legend") == "(810, 80, 190, 460)"
 }
 
+test "a change is accepted even if it leaves a nested drawing too little room" {
+  layout = parse("100px*3\nside main main\nmain:\n150px\nchart")
+  expect layout.measure(300, 50).box("main.chart")
+    == PixelBox { x: 100, y: 0, width: 150, height: 50 }
+  changed = layout.with_name("side", "column 2")
+  message = "{changed.measure(300, 50).boxes()}" catch e { "{e}" }
+  expect message == "the columns of 'main' need 150px, and have 100px"
+}
+
 test "dots empty the cells, and an area that's gone has no lines" {
   changed = parse(page).with_name(each(".", "...."), "foot")
   expect changed.grid.empty_cells == [1, 2, 3].map(column => Cell { row: 3, column })
   expect not changed.grid.areas.has("foot")
   expect changed.grid.place("from foot-start") fails :unknown_line("foot-start")
   expect box(changed, "main") == "(210, 80, 790, 460)"
+}
+
+test "a layout with every cell emptied still reads back, and is measured" {
+  emptied = parse("a b\nb:\nc").with_name(".", "from 1 to -1")
+  expect emptied.grid.areas.is_empty() and emptied.nested.is_empty()
+  expect emptied.grid.empty_cells.size == 2
+  expect parse(emptied.draw()) == emptied
+
+  measured = emptied.measure(100, 10)
+  expect measured.boxes().is_empty()
+  expect "{measured.place("column 2")}" == "(50, 0, 50, 10)"
 }
 
 test "an area that's gone takes the drawings inside it, and no others" {

@@ -97,3 +97,17 @@ test "a mistake before such a character is still the one that's reported" {
   expect message != "accepted" and not message.contains("a comment can't")
   expect message == refusal(text.replace(" #~", "").replace("~", "\u{2028}"))
 }
+
+test "too many repeats are reported ahead of such a character only if they come before it" {
+  expect parse("a*99999999999 #\u{2028}") fails ParseError {
+    line: 1,
+    column: 1,
+    problem: :too_many_repeats(_),
+  }
+
+  expect parse("a\na:\nb #\u{2028}\nb*99999999999") fails ParseError {
+    line: 3,
+    column: 4,
+    problem: :break_in_comment(_),
+  }
+}

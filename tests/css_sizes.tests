@@ -59,3 +59,15 @@ test "a line with one of them isn't taken for column sizes that are out of place
   text = each("a b\n1fr min-content\nc d", "1fr 1fr\n1fr min-content\na b")
   expect parse(text) fails ParseError { line: 2, column: 5, problem: :bad_size("min-content") }
 }
+
+test "a heading or a placement that names a size finds no such area" {
+  size = each("auto", "min-content", "max-content")
+  expect refusal("a\n{size}:\nb")
+    == "line 2, column 1: there's no area '{size}' to hold this drawing"
+  message = "{parse("a b").grid.place(size)}" catch e { "{e}" }
+  expect message == "there's no area '{size}'"
+}
+
+test "with a bad count, it's the count that's reported" {
+  expect parse("a min-content*0") fails ParseError { line: 1, column: 3, problem: :bad_count(_) }
+}

@@ -1,5 +1,6 @@
 // Each text here has two or more mistakes.
 import gridareas { ParseError, parse }
+import ./helpers { refusal }
 
 test "a flaw is reported ahead of any mistake on a later line" {
   later = each("c d", "c d e,", "c d*0", "c 1fr d", "1fr\nc d e", "1fr 1fr", "c*99999999999")
@@ -56,4 +57,8 @@ test "a heading isn't blamed when it's the parent's drawing that's wrong" {
   expect parse("a\na.b:\nc\na:\nb,") fails ParseError { line: 5, problem: :bad_name("b,"), .. }
   expect parse("a\na.b:\nc\na: b") fails ParseError { line: 4, problem: :bad_heading, .. }
   expect parse("a\na.b:\nc,\na:\nb,") fails ParseError { line: 3, problem: :bad_name("c,"), .. }
+}
+
+test "a heading isn't blamed when its parent is drawn twice" {
+  expect refusal("a\na.b:\nc\na:\nd\na:\ne") == "line 6, column 1: 'a' already holds a drawing"
 }

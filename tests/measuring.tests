@@ -39,6 +39,17 @@ test "a page is measured into boxes, which include the gaps that they span" {
   expect measured.box(each("", "chart", "side.chart", "main.", ".main")) is none
 }
 
+test "the same page is measured at another size" {
+  measured = parse(page).measure(1366, 768, column_gap: 10, row_gap: 20)
+  expect listed(measured).has(
+    each(
+      "main (210, 80, 1156, 628)",
+      "foot (210, 728, 1156, 40)",
+      "main.legend (793, 80, 573, 628)",
+    )
+  )
+}
+
 test "a placement has a box, or is refused as it is on the grid" {
   measured = parse(page).measure(1000, 600, column_gap: 10, row_gap: 20)
   expect "{measured.place("row 3")}" == "(0, 560, 1000, 40)"

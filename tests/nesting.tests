@@ -41,6 +41,21 @@ test "a heading is a path alone on its line" {
   expect parse("a\n{heading}\nb") fails ParseError { line: 2, column: 1, problem: :bad_heading }
 }
 
+test "a line is a heading just if its first word ends in a colon" {
+  expect parse("a main\nmain :\nc") fails ParseError { line: 2, column: 6, problem: :bad_name(":") }
+  expect parse("a main\n1fr 1fr\nmain :\nc") fails ParseError {
+    line: 2,
+    column: 1,
+    problem: :misplaced_column_sizes,
+  }
+
+  expect parse("a\nminmax(1px,1fr):\nb") fails ParseError {
+    line: 2,
+    column: 1,
+    problem: :bad_heading,
+  }
+}
+
 test "every drawing needs a row" {
   expect parse("a\n\n a:") fails ParseError { line: 3, column: 2, problem: :no_rows }
   expect parse("a:\nb") fails ParseError { line: 1, column: 1, problem: :no_rows }

@@ -144,3 +144,12 @@ test "outside ASCII, digits and combining marks may follow a name's first letter
     expect (word, names == [word]) == (word, is_name)
   }
 }
+
+test "a name can't have a joiner or a middle dot" {
+  expect refusal("a\u{200d}b") == `line 1, column 1: 'a\u{200d}b' isn't a name, a size or dots`
+  expect parse("a·b") fails ParseError { line: 1, column: 1, problem: :bad_name("a·b") }
+}
+
+test "names that look alike, but are encoded differently, are two areas" {
+  expect parse("caf\u{e9} cafe\u{301}").grid.areas.keys() == ["caf\u{e9}", "cafe\u{301}"]
+}
