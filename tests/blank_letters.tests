@@ -1,10 +1,11 @@
 // Unicode has a few letters that show as nothing, and people paste them as blanks.
 import gridareas { Layout, parse }
 import unicode
-import ./helpers { refusal }
+import ./helpers { parse_refusal }
 
 test "a blank letter isn't an area" {
-  expect refusal("a \u{3164} b") == `line 1, column 3: '\u{3164}' isn't a name, a size or dots`
+  expect parse_refusal("a \u{3164} b")
+    == `line 1, column 3: '\u{3164}' isn't a name, a size or dots`
 }
 
 test "a change refuses a name that has one" {

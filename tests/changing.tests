@@ -1,26 +1,9 @@
 import gridareas { Cell, Layout, NoDrawing, PixelBox, parse }
-import ./helpers { areas_of }
-
-const page = """
-        200px  1fr*2
-  60px  head*3
-  1fr   side   main main
-  40px  .      foot foot
-
-  main:
-    chart legend
-  """
+import ./helpers { areas_of, change_refusal, page }
 
 fn box(layout: Layout, path: Str) -> Text {
   measured = layout.measure(1000, 600, column_gap: 10, row_gap: 20)
   if measured.box(path) is some(found) { "{found}" } else { "no area" }
-}
-
-// Returns the message that a change is refused with.
-fn refusal(text: Str, name: Str, placement: Str) -> Text {
-  layout = parse(text)
-  _ = layout.with_name(name, placement) catch e { return "{e}" }
-  "accepted"
 }
 
 test "a new name fills an empty cell, and the first layout stays as it was" {
@@ -94,32 +77,32 @@ test "an area that's gone takes the drawings inside it, and no others" {
 
 test "a bad placement is refused as it is on the grid, whatever the name" {
   name = each("logo", "3d")
-  expect refusal(page, name, "row 4") == "the placement reaches outside the grid's 3 rows"
-  expect refusal(page, name, "logo") == "there's no area 'logo'"
+  expect change_refusal(page, name, "row 4") == "the placement reaches outside the grid's 3 rows"
+  expect change_refusal(page, name, "logo") == "there's no area 'logo'"
 }
 
 test "a name that a drawing couldn't have is refused, whatever the shape" {
   name = each("", "3d", "1fr", "a b", " a", "a*2", ".*2", "main.chart", "a:", "a#", "-a")
-  expect refusal(page, name, each("side", "row 1, column 2"))
+  expect change_refusal(page, name, each("side", "row 1, column 2"))
     == "'{name}' isn't a name, such as side, or a dot"
-  expect refusal(page, "a\n", "side") == `'a\u{000a}' isn't a name, such as side, or a dot`
-  expect refusal(page, "auto", "side") == "'auto' is a size, and can't be a name"
-  expect refusal(page, "max-content", "side")
+  expect change_refusal(page, "a\n", "side") == `'a\u{000a}' isn't a name, such as side, or a dot`
+  expect change_refusal(page, "auto", "side") == "'auto' is a size, and can't be a name"
+  expect change_refusal(page, "max-content", "side")
     == "'max-content' is a size in CSS, and can't be a name"
 }
 
 test "a change that would break a rectangle is refused, and the error points to a cell" {
-  expect refusal(page, each("logo", "."), "row 1, column 2")
+  expect change_refusal(page, each("logo", "."), "row 1, column 2")
     == "'head' wouldn't be one rectangle: "
       + "it would span row 1, columns 1-3, but not have row 1, column 2"
-  expect refusal(page, "main", "row 3, column 2")
+  expect change_refusal(page, "main", "row 3, column 2")
     == "'main' wouldn't be one rectangle: "
       + "it would span rows 2-3, columns 2-3, but not have row 3, column 3"
 }
 
 test "of several names that would break, the error is for the one that came first" {
-  expect refusal("a a a\n. . b", "b", "row 1, column 2").starts_with("'a'")
-  expect refusal("b . .\na a a", "b", "row 2, column 2").starts_with("'b'")
+  expect change_refusal("a a a\n. . b", "b", "row 1, column 2").starts_with("'a'")
+  expect change_refusal("b . .\na a a", "b", "row 2, column 2").starts_with("'b'")
 }
 
 test "a change inside an area leaves the outermost drawing as it was" {

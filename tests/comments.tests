@@ -1,9 +1,9 @@
 // A comment hides only the rest of its own line, and never a part of a word.
 import gridareas { ParseError, parse }
 import unicode
-import ./helpers { refusal }
+import ./helpers { parse_refusal }
 
-test refusal {
+test parse_refusal {
   "panel#1 panel#2\npanel#3 panel#4" => "line 1, column 1: 'panel#1' isn't a name, a size or dots"
   "go c# rust"                       => "line 1, column 4: 'c#' isn't a name, a size or dots"
   "a b#note"                         => "line 1, column 3: 'b#note' isn't a name, a size or dots"
@@ -17,19 +17,19 @@ test "a # begins a comment at the start of a line, or after a space or a tab" {
 
 test "a # after any character of any word is refused, just as a $ is" {
   text = "1.5fr minmax(9px,1fr)*2 auto\nauto*2 a b*2 ..\nb:\nc 9"
-  expect refusal(text) == "accepted"
+  expect parse_refusal(text) == "accepted"
 
   at = each(1..=text.size)
   if text[at - 1] is ' ' | '\n' { return }
-  message = refusal("{text[..at]}#{text[at..]}")
+  message = parse_refusal("{text[..at]}#{text[at..]}")
   expect message != "accepted"
-  expect message == refusal("{text[..at]}${text[at..]}").replace("$", "#")
+  expect message == parse_refusal("{text[..at]}${text[at..]}").replace("$", "#")
 }
 
 test "a comment can't hide a row behind a character that shows as a line break" {
-  expect refusal("a b # top\u{2028}c d")
+  expect parse_refusal("a b # top\u{2028}c d")
     == `line 1, column 10: a comment can't have '\u{2028}', which may show as a line break`
-  expect refusal("a b\n# note\u{c}c d")
+  expect parse_refusal("a b\n# note\u{c}c d")
     == `line 2, column 7: a comment can't have '\u{000c}', which may show as a line break`
   expect parse("a b a\n# note\u{c}c d") fails ParseError {
     line: 1,
@@ -75,7 +75,8 @@ test "the error points to the first such character, if nothing before it is wron
   )
 
   mark = each("\u{b}", "\u{c}", "\u{85}", "\u{2028}", "\u{2029}")
-  expect refusal(text.replace("~", mark)).starts_with("line {line}, column {column}: a comment")
+  expect parse_refusal(text.replace("~", mark))
+    .starts_with("line {line}, column {column}: a comment")
 }
 
 test "a mistake before such a character is still the one that's reported" {
@@ -93,9 +94,9 @@ test "a mistake before such a character is still the one that's reported" {
     "a\na.b:\nc\na:\nd\na.d: #~\ne",
   )
 
-  message = refusal(text.replace("~", "\u{2028}"))
+  message = parse_refusal(text.replace("~", "\u{2028}"))
   expect message != "accepted" and not message.contains("a comment can't")
-  expect message == refusal(text.replace(" #~", "").replace("~", "\u{2028}"))
+  expect message == parse_refusal(text.replace(" #~", "").replace("~", "\u{2028}"))
 }
 
 test "too many repeats are reported ahead of such a character only if they come before it" {

@@ -1,6 +1,6 @@
 // CSS has sizes that the package doesn't, and two of them are spelled like names.
 import gridareas { ParseError, parse }
-import ./helpers { refusal }
+import ./helpers { parse_refusal }
 
 test "min-content and max-content are refused where they stand" {
   (text, line, column, word) = each(
@@ -9,7 +9,7 @@ test "min-content and max-content are refused where they stand" {
     ("a b max-content*2", 1, 5, "max-content"),
   )
 
-  expect refusal(text)
+  expect parse_refusal(text)
     == "line {line}, column {column}: "
       + "the size '{word}' isn't supported, so use one such as auto, 1fr, 200px or 25%"
 }
@@ -62,7 +62,7 @@ test "a line with one of them isn't taken for column sizes that are out of place
 
 test "a heading or a placement that names a size finds no such area" {
   size = each("auto", "min-content", "max-content")
-  expect refusal("a\n{size}:\nb")
+  expect parse_refusal("a\n{size}:\nb")
     == "line 2, column 1: there's no area '{size}' to hold this drawing"
   message = "{parse("a b").grid.place(size)}" catch e { "{e}" }
   expect message == "there's no area '{size}'"

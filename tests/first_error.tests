@@ -1,6 +1,6 @@
 // Each text here has two or more mistakes.
 import gridareas { ParseError, parse }
-import ./helpers { refusal }
+import ./helpers { parse_refusal }
 
 test "a flaw is reported ahead of any mistake on a later line" {
   later = each("c d", "c d e,", "c d*0", "c 1fr d", "1fr\nc d e", "1fr 1fr", "c*99999999999")
@@ -60,5 +60,6 @@ test "a heading isn't blamed when it's the parent's drawing that's wrong" {
 }
 
 test "a heading isn't blamed when its parent is drawn twice" {
-  expect refusal("a\na.b:\nc\na:\nd\na:\ne") == "line 6, column 1: 'a' already holds a drawing"
+  expect parse_refusal("a\na.b:\nc\na:\nd\na:\ne")
+    == "line 6, column 1: 'a' already holds a drawing"
 }

@@ -1,6 +1,6 @@
 // Reading and drawing sizes such as minmax(150px,1fr).
 import gridareas { ParseError, TrackSize, parse }
-import ./helpers { refusal }
+import ./helpers { parse_refusal }
 
 test "a floor goes wherever a size does, and takes a count" {
   size = TrackSize.minmax(2.0, :em, 1.0)
@@ -38,10 +38,10 @@ test "any other word that begins minmax( is a bad size" {
 
   text = each("1fr {word}\na b", "a b {word}", "a b {word} c", "    {word} a")
   expect parse(text) fails ParseError { line: 1, column: 5, problem: :bad_size(_) }
-  expect refusal(text).ends_with("such as minmax(150px,1fr)")
+  expect parse_refusal(text).ends_with("such as minmax(150px,1fr)")
 }
 
-expect refusal("minmax(1fr,1px) a")
+expect parse_refusal("minmax(1fr,1px) a")
   == "line 1, column 1: 'minmax(1fr,1px)' isn't a fixed size and then an fr, "
     + "in one word such as minmax(150px,1fr)"
 

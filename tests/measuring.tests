@@ -1,4 +1,5 @@
 import gridareas { Measurement, NoDrawing, Setting, Shortage, parse }
+import ./helpers { measure_refusal, page }
 
 fn xs(measured: Measurement) -> List<Int> { measured.boxes().map((_, box) => box.x) }
 
@@ -7,22 +8,6 @@ fn widths(measured: Measurement) -> List<Int> { measured.boxes().map((_, box) =>
 fn listed(measured: Measurement) -> List<Text> {
   measured.boxes().map((path, box) => "{path} {box}")
 }
-
-// Returns the message that a measurement is refused with.
-fn refusal(text: Str, width: Int, height: Int, gap: Int = 0) -> Text {
-  _ = parse(text).measure(width, height, column_gap: gap, row_gap: gap) catch e { return "{e}" }
-  "accepted"
-}
-
-const page = """
-        200px  1fr*2
-  60px  head*3
-  1fr   side   main main
-  40px  .      foot foot
-
-  main:
-    chart legend
-  """
 
 test "a page is measured into boxes, which include the gaps that they span" {
   measured = parse(page).measure(1000, 600, column_gap: 10, row_gap: 20)
@@ -69,7 +54,8 @@ test "a placement may be inside any area that has a drawing" {
 
 test "a nested drawing is measured in its area's box" {
   text = "100px 1fr\nside main\nmain:\n300px 1fr\nchart legend"
-  expect refusal(text, 400, 100, gap: 10) == "the columns of 'main' need 310px, and have 290px"
+  expect measure_refusal(text, 400, 100, gap: 10)
+    == "the columns of 'main' need 310px, and have 290px"
   expect listed(parse(text).measure(420, 100, column_gap: 10))[2..]
     == ["main.chart (110, 0, 300, 100)", "main.legend (420, 0, 0, 100)"]
 }
@@ -93,7 +79,7 @@ test "of several that are too small, the shallowest is first, then the text's or
     ("99 a\na:\n99\nb", "the rows of the outermost drawing"),
   )
 
-  expect refusal(text, 10, 10).cut_text(" need").0 == first
+  expect measure_refusal(text, 10, 10).cut_text(" need").0 == first
 }
 
 test "edges are rounded to the nearest pixel, halves up" {
@@ -110,7 +96,8 @@ test "a share is never shorter than its floor" {
   expect widths(parse(text).measure(1600, 10)) == [400, 400, 800]
   expect widths(parse(text).measure(900, 10)) == [300, 220, 380]
   expect widths(parse(text).measure(520, 10)) == [300, 220, 0]
-  expect refusal(text, 519, 10) == "the columns of the outermost drawing need 520px, and have 519px"
+  expect measure_refusal(text, 519, 10)
+    == "the columns of the outermost drawing need 520px, and have 519px"
 }
 
 test "rows have floors too" {
@@ -138,11 +125,11 @@ test "a track of length 0 has its gaps, and spare room stays at the end" {
 
 test "huge numbers are measured or refused" {
   expect widths(parse("1e308fr*2\na b").measure(100, 10)) == [50, 50]
-  expect refusal("1e308in a", 100, 10)
+  expect measure_refusal("1e308in a", 100, 10)
     == "the rows of the outermost drawing need a length too large to count, and have 10px"
 }
 
-expect refusal("a", -1, 10) == "the width has to be from 0 to 1,000,000, but is -1"
+expect measure_refusal("a", -1, 10) == "the width has to be from 0 to 1,000,000, but is -1"
 
 test "each setting is from 0 to 1,000,000, and the first that isn't is named" {
   at = each(0..6)

@@ -1,5 +1,5 @@
 import gridareas { ParseError, parse }
-import ./helpers { areas_of, refusal }
+import ./helpers { areas_of, parse_refusal }
 
 const dashboard = """
   head head
@@ -29,11 +29,11 @@ test "nested drawings may come in any order" {
 }
 
 test "a nested drawing needs an area, and an area takes only one" {
-  expect refusal("a\nb:\nc") == "line 2, column 1: there's no area 'b' to hold this drawing"
+  expect parse_refusal("a\nb:\nc") == "line 2, column 1: there's no area 'b' to hold this drawing"
   expect parse("a\na:\nb\nb:\nc") fails ParseError { line: 4, problem: :no_such_area("b"), .. }
   expect parse("a\na.a:\nb") fails ParseError { line: 2, problem: :no_such_area("a.a"), .. }
   expect parse("a\na:\nb\na.a:\nc") fails ParseError { line: 4, problem: :no_such_area("a.a"), .. }
-  expect refusal("a\na:\nb\n a:\nb") == "line 4, column 2: 'a' already holds a drawing"
+  expect parse_refusal("a\na:\nb\n a:\nb") == "line 4, column 2: 'a' already holds a drawing"
 }
 
 test "a heading is a path alone on its line" {
@@ -62,7 +62,7 @@ test "every drawing needs a row" {
 }
 
 test "a flaw in a nested drawing is reported at its place in the whole text" {
-  expect refusal("a\na:\n  b c b")
+  expect parse_refusal("a\na:\n  b c b")
     == "line 3, column 7: 'b' isn't one rectangle: "
       + "it spans row 1, column 1, but is also in row 1, column 3"
 }

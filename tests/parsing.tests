@@ -1,5 +1,5 @@
 import gridareas { Cell, ParseError, TrackSize, Unit, parse }
-import ./helpers { areas_of, refusal }
+import ./helpers { areas_of, parse_refusal }
 
 test "head head above side main" {
   grid = parse("head head\nside main").grid
@@ -48,10 +48,10 @@ test "a name that isn't a rectangle is reported at its cell, in the text and in 
     expect e.problem is :not_a_rectangle(flaw) and flaw.cell == Cell { row: 2, column: 2 }
   }
 
-  expect refusal(text)
+  expect parse_refusal(text)
     == "line 5, column 7: 'é' isn't one rectangle: "
       + "it spans rows 1-2, columns 1-2, but is missing from row 2, column 2"
-  expect refusal("a b c\nd e a")
+  expect parse_refusal("a b c\nd e a")
     == "line 2, column 5: 'a' isn't one rectangle: "
       + "it spans row 1, column 1, but is also in row 2, column 3"
 }
@@ -62,10 +62,10 @@ test "a drawing needs a row" {
 }
 
 test "rows and column sizes have to be as long as the first row" {
-  expect refusal("a b\n c") == "line 2, column 2: this row has 1 cell, but the first has 2"
-  expect refusal("a\nb c") == "line 2, column 1: this row has 2 cells, but the first has 1"
-  expect refusal("1fr\na b") == "line 1, column 1: 1 size given for 2 columns"
-  expect refusal("a\n1fr 1fr") == "line 2, column 1: 2 sizes given for 1 column"
+  expect parse_refusal("a b\n c") == "line 2, column 2: this row has 1 cell, but the first has 2"
+  expect parse_refusal("a\nb c") == "line 2, column 1: this row has 2 cells, but the first has 1"
+  expect parse_refusal("1fr\na b") == "line 1, column 1: 1 size given for 2 columns"
+  expect parse_refusal("a\n1fr 1fr") == "line 2, column 1: 2 sizes given for 1 column"
 }
 
 test "sizes go only on the edges, and only once" {
@@ -76,10 +76,11 @@ test "sizes go only on the edges, and only once" {
 }
 
 test "a bad word is quoted, with hidden characters spelled out" {
-  expect refusal("1rf a") == "line 1, column 1: '1rf' isn't a size, such as auto, 1fr, 200px or 25%"
-  expect refusal("a b,") == "line 1, column 3: 'b,' isn't a name, a size or dots"
-  expect refusal("a 3d b") == "line 1, column 3: '3d' isn't a name, a size or dots"
-  expect refusal("a\u{a0}b\u{1b}")
+  expect parse_refusal("1rf a")
+    == "line 1, column 1: '1rf' isn't a size, such as auto, 1fr, 200px or 25%"
+  expect parse_refusal("a b,") == "line 1, column 3: 'b,' isn't a name, a size or dots"
+  expect parse_refusal("a 3d b") == "line 1, column 3: '3d' isn't a name, a size or dots"
+  expect parse_refusal("a\u{a0}b\u{1b}")
     == `line 1, column 1: 'a\u{00a0}b\u{001b}' isn't a name, a size or dots`
 }
 
@@ -92,13 +93,13 @@ test "invisible letters and marks are spelled out too" {
     ("\u{e0100}", `\u{e0100}`),
   )
 
-  expect refusal("main\nmain{hidden}:\na")
+  expect parse_refusal("main\nmain{hidden}:\na")
     == "line 2, column 1: there's no area 'main{spelled}' to hold this drawing"
   message = "{parse("main").grid.place("main{hidden}")}" catch e { "{e}" }
   expect message == "there's no area 'main{spelled}'"
 }
 
-test refusal {
+test parse_refusal {
   ""          => "line 1, column 1: a drawing needs at least one row of cells"
   "a*0"       => "line 1, column 1: 'a*0' isn't a word with a count of 1 or more, such as head*3"
   "a 1fr b"   => "line 1, column 3: '1fr' is a size, and a row takes only one, at either end"
@@ -146,7 +147,8 @@ test "outside ASCII, digits and combining marks may follow a name's first letter
 }
 
 test "a name can't have a joiner or a middle dot" {
-  expect refusal("a\u{200d}b") == `line 1, column 1: 'a\u{200d}b' isn't a name, a size or dots`
+  expect parse_refusal("a\u{200d}b")
+    == `line 1, column 1: 'a\u{200d}b' isn't a name, a size or dots`
   expect parse("a·b") fails ParseError { line: 1, column: 1, problem: :bad_name("a·b") }
 }
 

@@ -1,14 +1,14 @@
 import gridareas { Axis, Rect, Span, parse }
 import ./plans { Plan }
 
-const page = """
+const sample = """
   head head head      head
   side main main      .
   side .    front-end .
   """
 
 fn placed(placement: Str) -> Text {
-  rect = parse(page).grid.place(placement) catch e { return "{e}" }
+  rect = parse(sample).grid.place(placement) catch e { return "{e}" }
   "{rect}"
 }
 
@@ -58,7 +58,7 @@ test "a placement can't leave the grid" {
     "to -{"9".repeat(30)} span {"9".repeat(30)}",
   )
 
-  expect parse(page).grid.place(text) fails :outside(:column, 4)
+  expect parse(sample).grid.place(text) fails :outside(:column, 4)
 }
 
 test "a placement has to end after it starts" {
@@ -67,7 +67,7 @@ test "a placement has to end after it starts" {
 }
 
 test "an area's name and its lines give the same rectangle" {
-  grid = parse(page).grid
+  grid = parse(sample).grid
   for name, rect in grid.areas {
     edges = "from {name}-start to {name}-end"
     expect grid.place(each(name, edges, "rows {edges}", "rows {edges}, columns {edges}")) == rect

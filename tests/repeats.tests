@@ -1,5 +1,5 @@
 import gridareas { ParseError, parse }
-import ./helpers { refusal }
+import ./helpers { parse_refusal }
 
 test "a count repeats a name, a dot or a column's size" {
   expect parse("9px 1fr*3\nhead*4\nside .*2 main*1")
@@ -17,7 +17,7 @@ test "a count is a whole number from 1, and follows its word" {
 }
 
 test "a flaw among repeats is reported at the word that made its cell" {
-  expect refusal("1fr*3 a*4 x\n2fr*2 a*2 b*2 y")
+  expect parse_refusal("1fr*3 a*4 x\n2fr*2 a*2 b*2 y")
     == "line 2, column 11: 'a' isn't one rectangle: "
       + "it spans rows 1-5, columns 1-4, but is missing from row 4, column 3"
 }
@@ -46,7 +46,7 @@ test "a drawing that's written in full is never too large" {
 
 test "a huge count is refused before anything is made" {
   text = each("a*99999999999", "a*{"9".repeat(30)}", "1fr*99999999999\na", "1fr*99999 a*99999")
-  expect refusal(text)
+  expect parse_refusal(text)
     == "line 1, column 1: written out, the repeats would add over 10,000,000 bytes (max_expansion)"
 }
 
