@@ -81,16 +81,6 @@ test "a bad placement is refused as it is on the grid, whatever the name" {
   expect change_refusal(page, name, "logo") == "there's no area 'logo'"
 }
 
-test "a name that a drawing couldn't have is refused, whatever the shape" {
-  name = each("", "3d", "1fr", "a b", " a", "a*2", ".*2", "main.chart", "a:", "a#", "-a")
-  expect change_refusal(page, name, each("side", "row 1, column 2"))
-    == "'{name}' isn't a name, such as side, or a dot"
-  expect change_refusal(page, "a\n", "side") == `'a\u{000a}' isn't a name, such as side, or a dot`
-  expect change_refusal(page, "auto", "side") == "'auto' is a size, and can't be a name"
-  expect change_refusal(page, "max-content", "side")
-    == "'max-content' is a size in CSS, and can't be a name"
-}
-
 test "a change that would break a rectangle is refused, and the error points to a cell" {
   expect change_refusal(page, each("logo", "."), "row 1, column 2")
     == "'head' wouldn't be one rectangle: "

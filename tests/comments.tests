@@ -2,6 +2,7 @@
 import gridareas { ParseError, parse }
 import unicode
 import ./helpers { parse_refusal }
+import ./plans { LayoutPlan }
 
 test parse_refusal {
   "panel#1 panel#2\npanel#3 panel#4" => "line 1, column 1: 'panel#1' isn't a name, a size or dots"
@@ -24,6 +25,21 @@ test "a # after any character of any word is refused, just as a $ is" {
   message = parse_refusal("{text[..at]}#{text[at..]}")
   expect message != "accepted"
   expect message == parse_refusal("{text[..at]}${text[at..]}").replace("$", "#")
+}
+
+test "a comment doesn't hide the rows after a carriage return" {
+  expect parse("head head # The top\rside main").grid == parse("head head\nside main").grid
+}
+
+test "comments and line endings don't change a layout" (plan: LayoutPlan, mix: u8) {
+  comment = each("", " #", "\t#a", " # a b")
+  endings: List<Text> = ["\n", "\r\n", "\r"]
+  var text = ""
+  for at, line in plan.text().lines() {
+    text.add("{line}{comment}{endings[(Int(mix) + at * (Int(mix) / 3)) % 3]}")
+  }
+
+  expect parse(text) == parse(plan.text())
 }
 
 test "a comment can't hide a row behind a character that shows as a line break" {

@@ -75,17 +75,6 @@ test "a planned layout parses to its plan, and reads back the same" (plan: Layou
   }
 }
 
-test "comments and line endings don't change a layout" (plan: LayoutPlan, mix: u8) {
-  comment = each("", " #", "\t#a", " # a b")
-  endings: List<Text> = ["\n", "\r\n", "\r"]
-  var text = ""
-  for at, line in plan.text().lines() {
-    text.add("{line}{comment}{endings[(Int(mix) + at * (Int(mix) / 3)) % 3]}")
-  }
-
-  expect parse(text) == parse(plan.text())
-}
-
 test "one size among autos reads back, wherever it is" {
   at = each(0..3)
   sizes = List.filled_by(3, index => if index == at { "0" } else { "auto" })
