@@ -3,6 +3,22 @@
 // never finish.
 import gridareas { Layout }
 
+// Returns a piece of text for each of the names n0 to n249999.
+fn for_many_names(piece: fn(Str) -> Text) -> List<Text> {
+  List.filled_by(250_000, at => piece("n{at}"))
+}
+
+// Returns a layout with those names in rows of this length, and the drawing "a b" in each area.
+fn drawing_in_every_area(row_length: Size = 250_000) -> Text {
+  rows = for_many_names(name => name).chunks(row_length).map(row => "{row.join(" ")}\n")
+  rows.join("") + for_many_names(name => "{name}:\na b\n").join("")
+}
+
+// Returns a layout in which this drawing is nested 5,000 deep, each time in the area `a`.
+fn deep_nest(drawing: Str) -> Text {
+  "a\n" + List.filled_by(5000, depth => "a{".a".repeat(depth)}:\n{drawing}\n").join("")
+}
+
 fn round_trip(title: Str, text: Str, areas: Int) {
   start = Clock.monotonic()
   layout = gridareas.parse(text)
@@ -29,14 +45,14 @@ fn refuse_large_ones() {
   refuse("a flaw above a bad line", "1fr*2230 a*2230\na*2229 .\nb,", 2, "not_a_rectangle")
 
   // Each name has a hole in the last row, and none is a stray.
-  tops = List.filled_by(250_000, at => "n{at}*2").join(" ")
-  sides = List.filled_by(250_000, at => "n{at} .").join(" ")
+  tops = for_many_names(name => "{name}*2").join(" ")
+  sides = for_many_names(name => "{name} .").join(" ")
   refuse("a hole in every area", "1fr*2 {tops}\n{sides}", 2, "not_a_rectangle")
 
-  nested = List.filled_by(250_000, at => "a.n{at}:\nb c b\n").join("")
+  nested = for_many_names(name => "a.{name}:\nb c b\n").join("")
   refuse("a flaw in every drawing", "a\n{nested}a:\nb,", 3, "not_a_rectangle")
 
-  hidden = List.filled_by(250_000, at => "a.n{at}:\nb # \u{2028}c\n").join("")
+  hidden = for_many_names(name => "a.{name}:\nb # \u{2028}c\n").join("")
   refuse("a break in every drawing", "a\n{hidden}a:\nb,", 3, "break_in_comment")
   refuse("a break after a long comment", "a #{"é".repeat(5_000_000)}\u{c}", 1, "break_in_comment")
 }
@@ -80,21 +96,14 @@ fn measure_large_ones() {
     1_000_000,
   )
 
-  var deep = "a\n", path = "a"
-  for _ in 0..5000 {
-    deep.add("{path}:\n1px 1fr\n. a\n")
-    path.add(".a")
-  }
-
-  measure("five thousand deep", deep, path, 5000, 995_000)
+  measure("five thousand deep", deep_nest("1px 1fr\n. a"), "a{".a".repeat(5000)}", 5000, 995_000)
 
   // Written out, these areas' paths would take 25 GB.
   long = "n".repeat(100_000)
-  names = List.filled_by(250_000, at => "n{at}").join(" ")
+  names = for_many_names(name => name).join(" ")
   measure("many areas under a long path", "{long}\n{long}:\n{names}", "{long}.n1", 4, 4)
 
-  nested = List.filled_by(250_000, at => "n{at}:\na b\n").join("")
-  measure("a drawing in every area", "{names}\n{nested}", "n1.b", 6, 2)
+  measure("a drawing in every area", drawing_in_every_area(), "n1.b", 6, 2)
 }
 
 // `expected` is what's left of the changed drawing and of the nested ones, or the error.
@@ -129,20 +138,13 @@ fn change_large_ones() {
   square = gridareas.parse("1fr*2234 .*1117 a .*1116")
   change("among empty cells", square, none, ".", "a", "areas 0, empty 4990756, nested 0")
 
-  names = List.filled_by(250_000, at => "n{at}").join(" ")
-  nested = List.filled_by(250_000, at => "n{at}:\na b\n").join("")
-  busy = gridareas.parse("{names}\n{nested}")
+  busy = gridareas.parse(drawing_in_every_area())
   half = "from 1 span 125000"
   change("half of the areas", busy, none, "n0", half, "areas 125001, empty 0, nested 125001")
   change("one of many drawings", busy, "n7", "a", "b", "areas 1, empty 0, nested 250000")
 
-  var deep = "a\n", path = "a"
-  for _ in 0..5000 {
-    deep.add("{path}:\na\n")
-    path.add(".a")
-  }
-
-  change("a deep nest", gridareas.parse(deep), "a.a", "b", "a", "areas 1, empty 0, nested 2")
+  deep = gridareas.parse(deep_nest("a"))
+  change("a deep nest", deep, "a.a", "b", "a", "areas 1, empty 0, nested 2")
 }
 
 fn main() {
@@ -154,12 +156,5 @@ fn main() {
   round_trip("a square", "1fr*2234 a*2234", 1)
   round_trip("a long name above many rows", "{"n".repeat(100_000)} a\n0*1000000 . a", 2)
   round_trip("a long name repeated", "{"n".repeat(9_999)}*1001", 1)
-
-  var names = "", nested = ""
-  for at in 0..250_000 {
-    names.add("n{at}{if at % 500 == 499 { "\n" } else { " " }}")
-    nested.add("n{at}:\na b\n")
-  }
-
-  round_trip("an area in every cell, and a drawing in each", names + nested, 250_000)
+  round_trip("an area in every cell, and a drawing in each", drawing_in_every_area(500), 250_000)
 }
