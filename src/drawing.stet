@@ -43,7 +43,7 @@ fn table_of(grid: Grid) -> List<List<Text>> {
     invariant table.size == top + index
     invariant if sizes_read_back(grid) {
       (every words in table { is_a_line(words) })
-        and (top == 0 or are_sizes(grid.column_sizes, kept(table[0])))
+        and (top == 0 or are_words_for(grid.column_sizes, kept(table[0])))
         and every at in 0..index { is_row_of(grid, at, kept(table[top + at])) }
     }
 

@@ -3,13 +3,13 @@ part proofs/grid
 
 import ./drawing { draw_grid }
 import ./geometry { Axis, Cell, Rect, is_in_reading_order }
+import ./names { is_area_name, is_dots, is_name }
 import ./placement { PlacementError, read_placement }
 import ./problems { ChangeError }
 import ./reshaping { Hole, grown, shrunk }
 import ./resolving { lands_on, resolve }
 import ./shapes { Flaw, Picture, find_areas }
-import ./sizes { TrackSize, looks_like_size }
-import ./words { is_area_name, is_dots, is_name }
+import ./sizes { TrackSize }
 
 // The sizes are listed from the top and from the left. Areas and empty cells are in reading order.
 pub type Grid {
@@ -215,7 +215,7 @@ internal fn Grid.with_name(self, name: Str, placement: Str) -> Grid
 // Returns none for dots.
 fn read_name(word: Str) -> Str? fails ChangeError {
   if is_dots(word) { return none }
-  if not is_name(word) or looks_like_size(word) { fail :bad_name(word) }
+  if not is_name(word) { fail :bad_name(word) }
   word
 }
 

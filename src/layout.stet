@@ -11,6 +11,7 @@ import ./meaning {
   lays_out, lines_from, path_of, spells, writes,
 }
 import ./measuring { MeasureError, Measurement, NoDrawing, checked, measure_layout }
+import ./names { is_identifier }
 import ./placement { PlacementError }
 import ./problems { ChangeError, ParseError, error_at }
 import ./proofs/round_trip { table_draws_its_grid, table_in }
@@ -19,8 +20,7 @@ import ./reading { read_grid }
 import ./repeats { Budget }
 import ./settings { Settings }
 import ./words {
-  Word, Words, hides_a_break, looks_like_name, is_one_word, lines_in, lines_of_words, unmarked,
-  words_in,
+  Word, Words, hides_a_break, is_one_word, lines_in, lines_of_words, unmarked, words_in,
 }
 
 // `grid` is the outermost drawing. `nested` has all of the others, in the order they were written,
@@ -336,7 +336,7 @@ fn read_drawing(
   read_grid(drawing, heading, edit budget)
 }
 
-fn is_path(text: Str) -> Bool { text.split('.').all(looks_like_name) }
+fn is_path(text: Str) -> Bool { text.split('.').all(is_identifier) }
 
 fn has_area(outermost: Grid, nested: Map<Text, Grid>, path: Str) -> Bool {
   claim if not path.has('.') { result == outermost.areas.has(path) }

@@ -2,10 +2,11 @@
 import ./geometry { Cell, Rect }
 import ./grid { Grid }
 import ./layout { Layout }
+import ./names { is_area_name }
 import ./problems { ParseError }
 import ./shapes { Flaw }
 import ./sizes { TrackSize, parse_size }
-import ./words { Word, Words, is_area_name }
+import ./words { Word, Words }
 
 // A word without its count.
 pub spec fn stem(word: Word) -> Str { word.text.cut('*').0 }

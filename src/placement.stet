@@ -1,6 +1,7 @@
 // Reads placements such as "row 2, from side-end span 2", without looking at a grid.
 import ./geometry { Axis }
-import ./words { looks_like_name, quoted }
+import ./names { is_identifier }
+import ./words { quoted }
 
 // `outside` has the number of rows or columns that the grid has.
 pub type PlacementError =
@@ -67,7 +68,7 @@ fn split_axis(take words: List<Str>) -> (Axis, List<Str>) {
 
 fn read_range(words: [Str]) -> Range? {
   match words {
-    [word] => if looks_like_name(word) { :area(word) } else { :track(try read_number(word)) }
+    [word] => if is_identifier(word) { :area(word) } else { :track(try read_number(word)) }
     ["from", start] => :after(try read_line(start), 1)
     ["to", end] => :before(try read_line(end), 1)
     ["from", start, "to", end] => :between(try read_line(start), try read_line(end))
@@ -79,7 +80,7 @@ fn read_range(words: [Str]) -> Range? {
 }
 
 fn read_line(word: Str) -> Line? {
-  if looks_like_name(word) { :named(word) } else { :numbered(try read_number(word)) }
+  if is_identifier(word) { :named(word) } else { :numbered(try read_number(word)) }
 }
 
 // A number that had to be clamped is outside every grid, as it was before.

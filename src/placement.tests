@@ -33,14 +33,14 @@ test "what isn't a placement is refused" {
 }
 
 // Each keyword is a name too. The numbers have two digits, so that their base matters.
-const names: List<Str> = ["from", "to", "span", "row", "columns", "a-end"]
-const vocabulary: List<Str> = names + ["12", "-10", "1.5"]
+const odd_names: List<Str> = ["from", "to", "span", "row", "columns", "a-end"]
+const vocabulary: List<Str> = odd_names + ["12", "-10", "1.5"]
 
 // Writes out README.md's forms with every word of the vocabulary that fits.
 fn all_ranges() -> List<(Text, Range)> {
   var lines: List<(Str, Line)> = [("12", :numbered(12)), ("-10", :numbered(-10))]
   var ranges: List<(Text, Range)> = [("12", :track(12)), ("-10", :track(-10))]
-  for name in names {
+  for name in odd_names {
     lines.push((name, :named(name)))
     ranges.push((name, :area(name)))
   }

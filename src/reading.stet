@@ -9,11 +9,14 @@ import ./meaning {
   is_well_formed, width, is_ruler, is_true_of, name_of, row_lines, without_sizes, word_at, writes,
   written_out,
 }
-import ./problems { Mismatch, ParseError, error_at }
+import ./names { is_area_name, is_dots, is_name }
+import ./problems { Mismatch, ParseError, Problem, error_at }
 import ./repeats { Budget, Run, find_run, read_run }
 import ./shapes { Flaw, Picture, a_flaw_is_real }
-import ./sizes { TrackSize, is_unsupported_size, looks_like_minmax, looks_like_size, parse_size }
-import ./words { Word, Words, is_area_name, is_dots, is_name }
+import ./sizes {
+  TrackSize, is_size_keyword, is_unsupported_size, looks_like_minmax, looks_like_size, parse_size,
+}
+import ./words { Word, Words }
 
 // A line of cells, which stands for `count` rows. `runs` leaves out the row's size.
 type Row { size: TrackSize = :auto, count: Size = 1, runs: List<Run>, cells: List<Str?> }
@@ -81,7 +84,7 @@ fn Draft.read_line(edit self, words: Words, is_on_edge: Bool, edit budget: Budge
   claim if succeeds { may_follow(old @lines, words, is_on_edge) }
   claim if fails error and may_follow(old @lines, words, is_on_edge) { is_over_limit(words, error) }
 
-  if words.all(is_size) {
+  if words.all(stem_looks_like_size) {
     // A size that isn't supported would be wrong on any line, so `read_ruler` reports it.
     is_misplaced = @ruler is not none or not is_on_edge
     if is_misplaced and not words.any(word => is_unsupported_size(word.text.cut('*').0)) {
@@ -129,7 +132,8 @@ fn Draft.grid(self) -> Grid fails ParseError {
   }
 }
 
-fn is_size(word: Word) -> Bool {
+// A word's stem is what comes before its count.
+fn stem_looks_like_size(word: Word) -> Bool {
   claim result == is_meant_as_size(word)
 
   looks_like_size(word.text.cut('*').0)
@@ -164,7 +168,7 @@ fn Ruler.check_fits(self, row: Row) fails ParseError {
 fn read_row(words: Words, edit budget: Budget) -> Row fails ParseError {
   from words
 
-  require not words.all(is_size)
+  require not words.all(stem_looks_like_size)
 
   claim if succeeds { result.reads(words) and is_good_line(words) }
   claim if is_good_line(words) and fails error { is_over_limit(words, error) }
@@ -172,11 +176,11 @@ fn read_row(words: Words, edit budget: Budget) -> Row fails ParseError {
 
   proof size_comes_off(words)
   last = words.size - 1
-  if is_size(words[0]) {
+  if stem_looks_like_size(words[0]) {
     edge = read_run(words[0])
     size = read_size(edge.word)
     read_cells(words[1..], edit budget).sized(size, edge, edit budget)
-  } else if is_size(words[last]) {
+  } else if stem_looks_like_size(words[last]) {
     row = read_cells(words[..last], edit budget)
     edge = read_run(words[last])
     row.sized(read_size(edge.word), edge, edit budget)
@@ -238,13 +242,14 @@ fn read_cell(word: Word) -> Str? fails ParseError {
   claim if succeeds and result is some(name) { name == word.text and is_area_name(name) }
 
   if is_dots(word.text) { return none }
-  if parse_size(word.text) is not none { fail error_at(word, :misplaced_size(word.text)) }
-  if looks_like_minmax(word.text) or is_unsupported_size(word.text) {
-    fail error_at(word, :bad_size(word.text))
-  }
-
-  if not is_name(word.text) { fail error_at(word, :bad_name(word.text)) }
+  if not is_name(word.text) { fail error_at(word, why_not_a_cell(word.text)) }
   word.text
+}
+
+// Among cells, "3d" was probably meant as a name, but a keyword or a minmax can only be a size.
+fn why_not_a_cell(word: Str) -> Problem {
+  if parse_size(word) is not none { return :misplaced_size(word) }
+  if is_size_keyword(word) or looks_like_minmax(word) { :bad_size(word) } else { :bad_name(word) }
 }
 
 fn Draft.picture(self) -> Picture {

@@ -45,8 +45,11 @@ const unit_characters = ascii_set_where(c => c is 'a'..='z' | '%')
 
 // Whether a word is meant as a size, even if it's a bad one. No name is.
 pub fn looks_like_size(word: Str) -> Bool {
-  word == "auto" or is_unsupported_size(word) or looks_like_amount(word) or looks_like_minmax(word)
+  is_size_keyword(word) or looks_like_amount(word) or looks_like_minmax(word)
 }
+
+// These sizes are spelled like names.
+pub fn is_size_keyword(word: Str) -> Bool { word == "auto" or is_unsupported_size(word) }
 
 // CSS sizes these tracks by what's in them, which a layout doesn't know.
 pub fn is_unsupported_size(word: Str) -> Bool { word is "min-content" | "max-content" }

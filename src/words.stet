@@ -81,34 +81,6 @@ fn words_on(line: Str, number: Int) -> List<Word> {
   }
 }
 
-// Several dots together are still one cell, so that they can be as wide as the names around them.
-pub fn is_dots(text: Str) -> Bool { not text.is_empty() and text.bytes.all(byte => byte == '.') }
-
-pub fn is_name(text: Str) -> Bool {
-  claim if result { is_plain_word(text) }
-
-  looks_like_name(text) and not text.chars.any(is_blank_letter)
-}
-
-// The Hangul fillers are letters, but show as nothing.
-fn is_blank_letter(c: Char) -> Bool { c is '\u{115f}' | '\u{1160}' | '\u{3164}' | '\u{ffa0}' }
-
-// A heading or a placement needs only this of a word, since it's then looked up among the areas. If
-// it has a blank letter, the error that there's no such area spells that out.
-pub fn looks_like_name(text: Str) -> Bool {
-  claim if result { is_plain_word(text) }
-
-  proof name_is_plain(text)
-  first = text.chars.first() else return false
-  (first == '_' or unicode.is_letter(first)) and text.chars.all(continues_name)
-}
-
-fn continues_name(c: Char) -> Bool {
-  c is '_' | '-'
-    or unicode.is_letter(c)
-    or unicode.category(c) is :decimal_number | :nonspacing_mark | :spacing_mark
-}
-
 // Quotes a word for a message. Characters that can't be seen, or that a terminal would act on, are
 // spelled out.
 pub fn quoted(text: Str) -> Text {
@@ -188,11 +160,6 @@ pub spec fn is_plain_word(text: [u8]) -> Bool {
   is_one_word(text) and text[0] is not '0'..='9' and every byte in text { not is_punctuation(byte) }
 }
 
-spec fn is_punctuation(c: Int) -> Bool {
+pub spec fn is_punctuation(c: Int) -> Bool {
   c is ' ' | '\t' | '\r' | '\n' | '#' | '*' | ':' | '.' | ',' | '('
-}
-
-// No area is named after one of CSS's sizes.
-pub spec fn is_area_name(text: Str) -> Bool {
-  is_name(text) and text is not "auto" | "min-content" | "max-content"
 }

@@ -21,14 +21,15 @@ pub spec fn sizes_read_back(grid: Grid) -> Bool {
     and every size in grid.column_sizes { size.reads_back() }
 }
 
-pub spec fn is_size(size: TrackSize, word: [u8]) -> Bool {
+// The word reads back as this size.
+pub spec fn is_word_for(size: TrackSize, word: [u8]) -> Bool {
   opaque
 
   word.size <= Size.max_items() and is_utf8(word) and size.is_read_from(word)
 }
 
-pub spec fn are_sizes(sizes: [TrackSize], words: [[u8]]) -> Bool {
-  words.size == sizes.size and every at, size in sizes { is_size(size, words[at]) }
+pub spec fn are_words_for(sizes: [TrackSize], words: [[u8]]) -> Bool {
+  words.size == sizes.size and every at, size in sizes { is_word_for(size, words[at]) }
 }
 
 pub spec fn is_row_of(grid: Grid, index: Int, words: [[u8]]) -> Bool {
@@ -37,7 +38,7 @@ pub spec fn is_row_of(grid: Grid, index: Int, words: [[u8]]) -> Bool {
   left = Int(has_sizes(grid.row_sizes))
   0 <= index < grid.row_sizes.size
     and words.size == left + grid.column_sizes.size
-    and (left == 0 or is_size(grid.row_sizes[index], words[0]))
+    and (left == 0 or is_word_for(grid.row_sizes[index], words[0]))
     and every at in 0..grid.column_sizes.size {
       words[left + at] == (grid.name_at(Cell { row: index + 1, column: at + 1 }) else ".").bytes
     }
@@ -49,6 +50,6 @@ pub spec fn ruler_height(grid: Grid) -> Int { Int(has_sizes(grid.column_sizes)) 
 pub spec fn is_table_of(grid: Grid, table: [[[u8]]]) -> Bool {
   top = ruler_height(grid)
   table.size == top + grid.row_sizes.size
-    and (top == 0 or are_sizes(grid.column_sizes, table[0]))
+    and (top == 0 or are_words_for(grid.column_sizes, table[0]))
     and every at in 0..grid.row_sizes.size { is_row_of(grid, at, table[top + at]) }
 }

@@ -1,5 +1,5 @@
 // The words that `draw` writes for a grid are a good drawing of that grid.
-import ../drawing { are_sizes, is_row_of, is_size, is_table_of, ruler_height }
+import ../drawing { are_words_for, is_row_of, is_word_for, is_table_of, ruler_height }
 import ../geometry { Cell, is_in_reading_order }
 import ../grid { Grid }
 import ../meaning {
@@ -8,8 +8,9 @@ import ../meaning {
   is_well_formed, name_of, path_of, row_lines, stem, width, without_sizes, word_at, writes,
   written_out,
 }
+import ../names { is_area_name }
 import ../sizes { TrackSize }
-import ../words { Word, Words, is_area_name, is_one_word, is_plain_word, texts_of }
+import ../words { Word, Words, is_one_word, is_plain_word, texts_of }
 
 pub spec fn table_in(lines: [Words]) -> [[[u8]]] { lines.map(line => texts_of(line)) }
 
@@ -69,7 +70,7 @@ proof fn nothing_repeats(words: [Word]) {
 }
 
 proof fn ruler_reads_back(line: Words, sizes: [TrackSize]) {
-  require are_sizes(sizes, texts_of(line))
+  require are_words_for(sizes, texts_of(line))
 
   claim is_bare(line) and is_good_line(line) and is_ruler(line) and gives_sizes(line, sizes)
 
@@ -113,7 +114,7 @@ spec fn is_cell_word(word: Word, name: Str?) -> Bool {
 }
 
 proof fn size_reads_back(word: Word, size: TrackSize) {
-  require is_size(size, word.text)
+  require is_word_for(size, word.text)
 
   claim is_size_word(word, size)
 }

@@ -1,24 +1,6 @@
 // Lemmas for words.stet.
 part of words
 
-proof fn name_is_plain(text: Str) {
-  require text.size <= Size.max_items()
-
-  claim if text.chars.all(continues_name) {
-    every byte in text.bytes { not is_punctuation(byte) }
-  }
-
-  prove every at, byte in text.bytes {
-    if byte < 128 { utf8_chars(text).has(byte) }
-  } by {
-    utf8_chars_cut(text, at)
-  }
-
-  prove every c: Char {
-    if is_punctuation(Int(c)) { not continues_name(c) }
-  }
-}
-
 spec fn are_words_before(line: [u8], number: Int, words: [Word], column: Int) -> Bool {
   (every word in words {
     word.line == number and word.column < column and is_at_its_column(line, word)

@@ -1,0 +1,20 @@
+// Lemmas for names.stet.
+part of names
+
+proof fn name_is_plain(text: Str) {
+  require text.size <= Size.max_items()
+
+  claim if text.chars.all(continues_name) {
+    every byte in text.bytes { not is_punctuation(byte) }
+  }
+
+  prove every at, byte in text.bytes {
+    if byte < 128 { utf8_chars(text).has(byte) }
+  } by {
+    utf8_chars_cut(text, at)
+  }
+
+  prove every c: Char {
+    if is_punctuation(Int(c)) { not continues_name(c) }
+  }
+}
