@@ -11,6 +11,7 @@ import ./src/grid
 import ./src/layout
 import ./src/meaning
 import ./src/measuring
+import ./src/paths
 import ./src/placement
 import ./src/problems
 import ./src/reshaping
@@ -42,7 +43,7 @@ pub type PlacementError = placement.PlacementError
 pub type MeasureError = measuring.MeasureError
 pub type Setting = settings.Setting
 pub type Shortage = measuring.Shortage
-pub type NoDrawing = measuring.NoDrawing
+pub type NoDrawing = paths.NoDrawing
 pub type ChangeError = problems.ChangeError
 pub type Hole = reshaping.Hole
 

@@ -10,8 +10,8 @@ import ./meaning {
   copies, draws, fills, is_fair, is_over_limit, is_true_of, is_true_of_a_drawing, is_well_formed,
   lays_out, lines_from, path_of, spells, writes,
 }
-import ./measuring { MeasureError, Measurement, NoDrawing, checked, measure_layout }
-import ./names { is_identifier }
+import ./measuring { MeasureError, Measurement, checked, measure_layout }
+import ./paths { NoDrawing, area_on_the_way, is_path, parent_of, split_path }
 import ./placement { PlacementError }
 import ./problems { ChangeError, ParseError, error_at }
 import ./proofs/round_trip { table_draws_its_grid, table_in }
@@ -125,9 +125,9 @@ pub fn Layout.with_name(self, name: Str, placement: Str) -> Layout
   }
 
   grid = @grid.with_name(name, placement)
-  nested = @nested.filter((path, _) => not is_lost(path, "", grid))
+  nested = @nested.filter((path, _) => not is_lost(path, none, grid))
   prove every path, _ in @nested { nested.has(path) == has_area(grid, nested, path) } by {
-    lost_by_parent(path, "", grid)
+    lost_by_parent(path, none, grid)
   }
 
   Layout { grid, nested }
@@ -160,20 +160,18 @@ pub fn Layout.with_name_inside(self, path: Str, name: Str, placement: Str) -> La
 
   before = @nested.get(path) else fail NoDrawing { path }
   grid = before.with_name(name, placement)
-  prefix = "{path}."
-  var nested = @nested.filter((other, _) => not is_lost(other, prefix, grid))
+  var nested = @nested.filter((other, _) => not is_lost(other, path, grid))
   nested[path] = grid
   prove every other, _ in @nested { nested.has(other) == has_area(@grid, nested, other) } by {
-    lost_by_parent(other, prefix, nested[path])
+    lost_by_parent(other, path, nested[path])
   }
 
   Layout { grid: @grid, nested }
 }
 
-// Whether a path leads through an area that the changed grid no longer has. `prefix` is what comes
-// before that grid's names in a path.
-fn is_lost(path: Str, prefix: Str, changed: Grid) -> Bool {
-  path.strip_prefix(prefix) is some(rest) and not changed.areas.has(rest.cut('.').0)
+// Whether a path leads through an area that a drawing no longer has, now that it's `changed`.
+fn is_lost(path: Str, drawing: Str?, changed: Grid) -> Bool {
+  area_on_the_way(path, drawing) is some(name) and not changed.areas.has(name)
 }
 
 // Each area that remains keeps its drawing. None is added, and only the one at `changed` differs.
@@ -227,8 +225,7 @@ pub fn read_layout(text: Str, max_expansion: Size) -> Layout fails ParseError {
 
     heading = heading_of(words) else continue
     if first_error is some(e) and (e.line, e.column) <= (heading.line, heading.column) { break }
-    (parent, name) = heading.text.cut_last('.')
-    if name is not none and refused.has(parent) { continue }
+    if split_path(heading.text).0 is some(parent) and refused.has(parent) { continue }
     if not has_area(grid, nested, heading.text) {
       proof orphan_is_real(lines, at, heading.text, grid, nested, refused)
       fail error_at(heading, :no_such_area(heading.text))
@@ -336,8 +333,6 @@ fn read_drawing(
   read_grid(drawing, heading, edit budget)
 }
 
-fn is_path(text: Str) -> Bool { text.split('.').all(is_identifier) }
-
 fn has_area(outermost: Grid, nested: Map<Text, Grid>, path: Str) -> Bool {
   claim if not path.has('.') { result == outermost.areas.has(path) }
   claim every parent, grid in nested {
@@ -354,7 +349,7 @@ fn has_area(outermost: Grid, nested: Map<Text, Grid>, path: Str) -> Bool {
     }
   }
 
-  (parent, last) = path.cut_last('.')
-  name = last else return outermost.areas.has(path)
+  (drawing, name) = split_path(path)
+  parent = drawing else return outermost.areas.has(name)
   nested.get(parent) is some(grid) and grid.areas.has(name)
 }

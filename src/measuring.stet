@@ -4,6 +4,7 @@ part proofs/measuring
 import ./geometry { Axis, Cell, Rect }
 import ./grid { Grid, is_within }
 import ./layout { Layout }
+import ./paths { NoDrawing, depth, parent_of, path_in, split_path }
 import ./placement { PlacementError }
 import ./settings { Pixels, Setting, Settings, largest_setting }
 import ./tracks { Extent, are_in_line, divides, measure_tracks }
@@ -33,12 +34,6 @@ MeasureError is Shown {
       }
     }
   }
-}
-
-pub data NoDrawing { path: Text }
-
-NoDrawing is Shown {
-  fn text(self) -> Text { "there's no drawing inside {quoted(@path)}" }
 }
 
 pub fn checked(setting: Setting, value: Int) -> Pixels fails MeasureError {
@@ -131,15 +126,13 @@ fn paths_by_depth(layout: Layout) -> List<Text> {
   paths
 }
 
-fn depth(path: Str) -> Int { path.bytes.count(byte => byte == '.') }
-
 // Returns the box of the area at this path, such as "main.chart", or none if there's no such area.
 pub fn Measurement.box(self, path: Str) -> PixelBox? {
   claim terminates
   claim never panics
 
-  (parent, last) = path.cut_last('.')
-  name = last else return @outermost.area_box(path)
+  (drawing, name) = split_path(path)
+  parent = drawing else return @outermost.area_box(name)
   (try @nested.get(parent)).area_box(name)
 }
 
@@ -149,7 +142,7 @@ pub fn Measurement.boxes(self) -> Map<Text, PixelBox> {
   var boxes = Map<Text, PixelBox>()
   for name, rect in @outermost.grid.areas { boxes[name] = @outermost.box_of(rect) }
   for path, frame in @nested {
-    for name, rect in frame.grid.areas { boxes["{path}.{name}"] = frame.box_of(rect) }
+    for name, rect in frame.grid.areas { boxes[path_in(path, name)] = frame.box_of(rect) }
   }
 
   boxes
@@ -234,10 +227,6 @@ internal spec fn Measurement.is_tiled(self, width: Int, height: Int) -> Bool {
         }
       }
     }
-}
-
-spec fn parent_of(path: Str) -> Str? {
-  if path.has('.') { path.cut_last('.').0 } else { none }
 }
 
 spec fn Measurement.holder_of(self, path: Str, width: Int, height: Int) -> PixelBox? {

@@ -97,7 +97,7 @@ proof fn orphan_is_real(
   require 0 <= at < lines.size, path_of(lines[at]) == path
   require draws(lines_from(lines, 0), grid), has_drawings_before(lines, lines.size, nested, refused)
   require not has_area(grid, nested, path)
-  require path.cut_last('.').1 is none or not refused.has(path.cut_last('.').0)
+  require if parent_of(path) is some(parent) { not refused.has(parent) }
 
   claim every layout: Layout { not lays_out(lines, layout) }
 
@@ -106,8 +106,8 @@ proof fn orphan_is_real(
   } by {
     prove has_area(layout.grid, layout.nested, path)
     same_areas(lines_from(lines, 0), grid, layout.grid)
-    parent = path.cut_last('.').0
-    if layout.nested.get(parent) is some(given)
+    if parent_of(path) is some(parent)
+        and layout.nested.get(parent) is some(given)
         and nested.get(parent) is some(found)
         and not refused.has(parent)
         and lines.find_where(line => path_of(line) == parent) is some(heading) {
@@ -142,20 +142,15 @@ proof fn same_area(lines: [Words], a: Grid, b: Grid, name: Str) {
 }
 
 // A path is lost just if its own area is gone from the changed grid, or its parent is lost.
-proof fn lost_by_parent(path: Str, prefix: Str, changed: Grid) {
-  require path.size <= Size.max_items(), prefix.size <= Size.max_items()
-  require prefix.size == 0 or prefix.bytes[prefix.size - 1] == '.'
+proof fn lost_by_parent(path: Str, drawing: Str?, changed: Grid) {
+  require path.size <= Size.max_items(), if drawing is some(own) { own.size <= Size.max_items() }
 
-  spec cut = path.cut_last('.')
+  spec (parent, name) = (parent_of(path), split_path(path).1)
 
-  claim is_lost(path, prefix, changed)
-    == if cut.1 is some(name) {
-      if prefix.bytes == cut.0.bytes + ['.'] {
-        not changed.areas.has(name)
-      } else {
-        is_lost(cut.0, prefix, changed)
-      }
+  claim is_lost(path, drawing, changed)
+    == if parent == drawing {
+      not changed.areas.has(name)
     } else {
-      prefix.size == 0 and not changed.areas.has(path)
+      parent is some(above) and is_lost(above, drawing, changed)
     }
 }

@@ -26,19 +26,19 @@ spec fn is_by_depth(paths: [Text], layout: Layout) -> Bool {
 proof fn parent_is_earlier(layout: Layout, paths: [Text], at: Int) {
   require is_by_depth(paths, layout), 0 <= at < paths.size
 
-  spec cut = paths[at].cut_last('.')
+  spec (drawing, name) = (parent_of(paths[at]), split_path(paths[at]).1)
 
-  claim if cut.1 is some(name) {
-    (any earlier in 0..at { paths[earlier] == cut.0 })
-      and layout.nested.get(cut.0) is some(grid)
+  claim if drawing is some(parent) {
+    (any earlier in 0..at { paths[earlier] == parent })
+      and layout.nested.get(parent) is some(grid)
       and grid.areas.has(name)
   } else {
-    layout.grid.areas.has(paths[at])
+    layout.grid.areas.has(name)
   }
 
-  if cut.1 is some(name) {
-    prove paths[at].bytes == cut.0.bytes + ['.'] + name.bytes
-    prove depth(cut.0) < depth(paths[at])
+  if drawing is some(parent) {
+    prove paths[at].bytes == parent.bytes + ['.'] + name.bytes
+    prove depth(parent) < depth(paths[at])
   }
 }
 
