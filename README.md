@@ -152,7 +152,7 @@ Each change copies the layout. `max_expansion` doesn't apply to it, and `draw` w
 
 ## What's proved
 
-The claims on `parse` are in gridareas.stet, and src/meaning.stet defines their terms. Those on `measure` are in src/layout.stet, src/measuring.stet and src/tracks.stet. Those on a change are in src/layout.stet, and src/grid.stet defines most of their terms.
+The claims on `parse` are in gridareas.stet, and src/meaning.stet defines their terms. Those on `measure` are in src/layout.stet, src/measuring.stet and src/tracks.stet. Those on a change are in src/layout.stet, and src/changing.stet defines their terms.
 
 **Parsing**
 - If a text is accepted, each name's area is exactly the cells where it's written, with repeats written out, and no name is left out. Each row and column has the size that's written for it. That goes for every nested drawing too, and there are no grids but those.

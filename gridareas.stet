@@ -5,6 +5,7 @@ pub module
 
 must only panic explicitly
 
+import ./src/changing
 import ./src/drawing
 import ./src/geometry
 import ./src/grid
@@ -44,7 +45,7 @@ pub type MeasureError = measuring.MeasureError
 pub type Setting = settings.Setting
 pub type Shortage = measuring.Shortage
 pub type NoDrawing = paths.NoDrawing
-pub type ChangeError = problems.ChangeError
+pub type ChangeError = changing.ChangeError
 pub type Hole = reshaping.Hole
 
 pub const default_max_expansion: Size = 10_000_000

@@ -35,6 +35,11 @@ pub fn Span.count(self) -> Int { @end - @start }
 
 pub fn Span.has(self, track: Int) -> Bool { @start <= track < @end }
 
+// Returns the shortest span that holds both.
+pub fn around(a: Span, b: Span) -> Span {
+  Span { start: min(a.start, b.start), end: max(a.end, b.end) }
+}
+
 pub data Rect { rows: Span, columns: Span }
 
 Rect is Shown {

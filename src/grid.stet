@@ -1,12 +1,9 @@
 // A grid's tracks, areas and named lines.
-part proofs/grid
 
 import ./drawing { draw_grid }
 import ./geometry { Axis, Cell, Rect, is_in_reading_order }
-import ./names { is_area_name, is_dots, is_name }
+import ./names { is_area_name }
 import ./placement { PlacementError, read_placement }
-import ./problems { ChangeError }
-import ./reshaping { Hole, grown, shrunk }
 import ./resolving { lands_on, resolve }
 import ./shapes { Flaw, Picture, find_areas }
 import ./sizes { TrackSize }
@@ -22,12 +19,7 @@ pub type Grid {
   // share a cell, and each cell that's left over is listed as empty, just once.
   claim every _, rect in @areas { is_within(rect, @row_sizes.size, @column_sizes.size) }
   claim are_apart(@areas)
-  claim every cell: Cell {
-    @empty_cells.has(cell)
-      == (1 <= cell.row <= @row_sizes.size
-        and 1 <= cell.column <= @column_sizes.size
-        and every _, rect in @areas { not rect.has(cell) })
-  }
+  claim are_left_over(@empty_cells, @areas, @row_sizes.size, @column_sizes.size)
   claim is_in_reading_order(@empty_cells)
   // It has only names and sizes that a drawing can hold.
   claim every name, _ in @areas { is_area_name(name) }
@@ -46,11 +38,20 @@ pub spec fn has_area_names(cells: [Str?]) -> Bool {
   }
 }
 
-spec fn are_apart(areas: Map<Text, Rect>) -> Bool {
+pub spec fn are_apart(areas: Map<Text, Rect>) -> Bool {
   every name, rect in areas {
     every other_name, other in areas {
       name == other_name or every cell: Cell { not (rect.has(cell) and other.has(cell)) }
     }
+  }
+}
+
+spec fn are_left_over(cells: [Cell], areas: Map<Text, Rect>, rows: Int, columns: Int) -> Bool {
+  every cell: Cell {
+    cells.has(cell)
+      == (1 <= cell.row <= rows
+        and 1 <= cell.column <= columns
+        and every _, rect in areas { not rect.has(cell) })
   }
 }
 
@@ -78,6 +79,22 @@ internal fn grid_of(
   }
 
   Grid { row_sizes, column_sizes, areas, empty_cells: picture.empty_cells() }
+}
+
+// Returns a grid with the same tracks, and other areas. The caller proves that they fit.
+internal fn Grid.with_areas(
+  self,
+  take areas: Map<Text, Rect>,
+  take empty_cells: List<Cell>,
+) -> Grid {
+  proved require are_apart(areas) and every name, rect in areas {
+    is_within(rect, @row_sizes.size, @column_sizes.size) and is_area_name(name)
+  }
+
+  proved require are_left_over(empty_cells, areas, @row_sizes.size, @column_sizes.size)
+  proved require is_in_reading_order(empty_cells)
+
+  Grid { row_sizes: @row_sizes, column_sizes: @column_sizes, areas, empty_cells }
 }
 
 // Returns how many rows or columns the grid has.
@@ -186,91 +203,6 @@ pub fn Grid.place(self, placement: Str) -> Rect fails PlacementError {
   resolve(self, read_placement(placement))
 }
 
-// Returns a grid in which the placement's cells have this name, or are empty if it's dots.
-internal fn Grid.with_name(self, name: Str, placement: Str) -> Grid
-    fails PlacementError | ChangeError {
-  claim if succeeds {
-    @place(placement) returns rect and result.is_changed_from(self, name, rect)
-  }
-
-  claim if fails ChangeError(error) {
-    @place(placement) returns rect and @refuses(name, rect, error)
-  }
-
-  claim (fails PlacementError(_)) == not (@place(placement) returns _)
-
-  cells = @place(placement)
-  written = read_name(name)
-  areas = @areas_after(written, cells) catch hole { fail ChangeError.not_a_rectangle(hole) }
-  sorted = in_reading_order(areas)
-  proof areas_are_sound(self, written, cells, sorted)
-  Grid {
-    row_sizes: @row_sizes,
-    column_sizes: @column_sizes,
-    areas: sorted,
-    empty_cells: @empty_cells_after(written, cells),
-  }
-}
-
-// Returns none for dots.
-fn read_name(word: Str) -> Str? fails ChangeError {
-  if is_dots(word) { return none }
-  if not is_name(word) { fail :bad_name(word) }
-  word
-}
-
-fn Grid.areas_after(self, written: Str?, cells: Rect) -> Map<Text, Rect> fails Hole {
-  claim if succeeds {
-    every name: Text { @is_area_after(written, cells, name, result.get(name)) }
-  }
-
-  claim if fails hole { @is_hole_after(written, cells, hole) }
-
-  var areas = Map<Text, Rect>()
-  if written is some(name) { areas[name] = cells }
-  for name, area in @areas {
-    invariant every each: Text {
-      if _rest.has(each) {
-        each == written or not areas.has(each)
-      } else {
-        @is_area_after(written, cells, each, areas.get(each))
-      }
-    }
-
-    if name == written {
-      areas[name] = grown(name, area, cells)
-    } else if shrunk(name, area, cells) is some(rest) {
-      areas[name] = rest
-    }
-  }
-
-  areas
-}
-
-fn in_reading_order(take areas: Map<Text, Rect>) -> Map<Text, Rect> {
-  claim every name: Text { result.get(name) == (old areas).get(name) }
-
-  var pairs = areas.into_list()
-  pairs.sort_by(((_, rect)) => (rect.rows.start, rect.columns.start))
-  Map.of_pairs(pairs)
-}
-
-fn Grid.empty_cells_after(self, written: Str?, cells: Rect) -> List<Cell> {
-  claim every cell: Cell {
-    result.has(cell) == if cells.has(cell) { written is none } else { @empty_cells.has(cell) }
-  }
-
-  claim is_in_reading_order(result)
-
-  var empty = @empty_cells.filter(cell => not cells.has(cell))
-  if written is none {
-    empty.append(cells.cells())
-    empty.sort_by(cell => (cell.row, cell.column))
-  }
-
-  empty
-}
-
 // Draws the grid as text that parses to an equal grid.
 pub fn Grid.draw(self) -> Text { draw_grid(self, "") }
 
@@ -300,52 +232,4 @@ internal fn Grid.picture(self) -> Picture {
 // Only one ending comes off, so "front-end-start" is a line of the area "front-end".
 internal fn area_of_line(name: Str) -> Str? {
   name.strip_suffix("-start") else name.strip_suffix("-end")
-}
-
-// The claims on a change are written in these terms.
-
-// The cells have what was asked for, and all else is as it was.
-internal spec fn Grid.is_changed_from(self, before: Grid, word: Str, cells: Rect) -> Bool {
-  identical(@row_sizes, before.row_sizes)
-    and identical(@column_sizes, before.column_sizes)
-    and every cell: Cell {
-      @name_at(cell) == before.name_after(asked_for(word), cells, cell)
-    }
-}
-
-// The change really can't be made, for the reason that the error gives.
-internal spec fn Grid.refuses(self, word: Str, cells: Rect, error: ChangeError) -> Bool {
-  match error {
-    :bad_name(name) => name == word and not is_dots(word) and not is_area_name(word)
-    :not_a_rectangle(hole) => @is_hole_after(asked_for(word), cells, hole)
-  }
-}
-
-spec fn asked_for(word: Str) -> Str? {
-  if is_dots(word) { none } else { word }
-}
-
-spec fn Grid.name_after(self, written: Str?, cells: Rect, cell: Cell) -> Str? {
-  if cells.has(cell) { written } else { @name_at(cell) }
-}
-
-spec fn Grid.is_area_after(self, written: Str?, cells: Rect, name: Str, area: Rect?) -> Bool {
-  every cell: Cell {
-    (area is some(rect) and rect.has(cell)) == (@name_after(written, cells, cell) == name)
-  }
-}
-
-// The hole's cell wouldn't have the name, yet every rectangle around the name's cells holds it.
-spec fn Grid.is_hole_after(self, written: Str?, cells: Rect, hole: Hole) -> Bool {
-  hole.outline.has(hole.cell)
-    and @name_after(written, cells, hole.cell) != hole.name
-    and every rect: Rect {
-      if @is_around_after(written, cells, hole.name, rect) { rect.has(hole.cell) }
-    }
-}
-
-spec fn Grid.is_around_after(self, written: Str?, cells: Rect, name: Str, rect: Rect) -> Bool {
-  every cell: Cell {
-    if @name_after(written, cells, cell) == name { rect.has(cell) }
-  }
 }

@@ -1,6 +1,9 @@
 // A whole drawing, with the drawings inside its areas.
 part proofs/layout, proofs/layout_text
 
+import ./changing {
+  ChangeError, grid_with_name, is_changed_from, keeps_drawings_of, refuses, with_drawing,
+}
 import ./comments { are_by_line, breaks_in_comments }
 import ./drawing { draw_grid, is_table_of, ruler_height, sizes_read_back }
 import ./geometry { Cell, is_in_reading_order }
@@ -11,9 +14,9 @@ import ./meaning {
   lays_out, lines_from, path_of, spells, writes,
 }
 import ./measuring { MeasureError, Measurement, checked, measure_layout }
-import ./paths { NoDrawing, area_on_the_way, is_path, parent_of, split_path }
+import ./paths { NoDrawing, is_path, parent_of, split_path }
 import ./placement { PlacementError }
-import ./problems { ChangeError, ParseError, error_at }
+import ./problems { ParseError, error_at }
 import ./proofs/round_trip { table_draws_its_grid, table_in }
 import ./proofs/spacing { is_unbroken, is_whole_lines, word_table }
 import ./reading { read_grid }
@@ -30,6 +33,12 @@ pub type Layout { pub readonly grid: Grid, pub readonly nested: Map<Text, Grid> 
   claim every path, _ in @nested { has_area(@grid, @nested, path) and is_path(path) }
 
 pub Layout is Equal
+
+internal fn layout_of(take grid: Grid, take nested: Map<Text, Grid>) -> Layout {
+  proved require every path, _ in nested { has_area(grid, nested, path) and is_path(path) }
+
+  Layout { grid, nested }
+}
 
 // Returns the drawing inside the area at this path, or none if there isn't one.
 pub fn Layout.inside(self, path: Str) -> read Grid? { @nested.get(path) }
@@ -113,24 +122,18 @@ pub fn Layout.with_name(self, name: Str, placement: Str) -> Layout
 
   // The cells have the name. The drawing's other cells and its sizes stay as they were.
   claim if succeeds {
-    @grid.place(placement) returns cells and result.grid.is_changed_from(@grid, name, cells)
+    @grid.place(placement) returns cells and is_changed_from(result.grid, @grid, name, cells)
   }
 
-  claim if succeeds { result.keeps_drawings_of(self, none) }
+  claim if succeeds { keeps_drawings_of(result, self, none) }
 
   // It's refused only for a bad placement, a bad name, or a name that would fill no rectangle.
   claim (fails PlacementError(_)) == not (@grid.place(placement) returns _)
   claim if fails ChangeError(error) {
-    @grid.place(placement) returns cells and @grid.refuses(name, cells, error)
+    @grid.place(placement) returns cells and refuses(@grid, name, cells, error)
   }
 
-  grid = @grid.with_name(name, placement)
-  nested = @nested.filter((path, _) => not is_lost(path, none, grid))
-  prove every path, _ in @nested { nested.has(path) == has_area(grid, nested, path) } by {
-    lost_by_parent(path, none, grid)
-  }
-
-  Layout { grid, nested }
+  with_drawing(self, none, grid_with_name(@grid, name, placement))
 }
 
 // The same, on the drawing inside the area at this path.
@@ -142,11 +145,11 @@ pub fn Layout.with_name_inside(self, path: Str, name: Str, placement: Str) -> La
     @nested.get(path) is some(inner)
       and inner.place(placement) returns cells
       and result.nested.get(path) is some(after)
-      and after.is_changed_from(inner, name, cells)
+      and is_changed_from(after, inner, name, cells)
   }
 
   claim if succeeds {
-    identical(result.grid, @grid) and result.keeps_drawings_of(self, path)
+    identical(result.grid, @grid) and keeps_drawings_of(result, self, path)
   }
 
   claim (fails NoDrawing(_)) == not @nested.has(path)
@@ -155,33 +158,11 @@ pub fn Layout.with_name_inside(self, path: Str, name: Str, placement: Str) -> La
   claim if fails ChangeError(error) {
     @nested.get(path) is some(inner)
       and inner.place(placement) returns cells
-      and inner.refuses(name, cells, error)
+      and refuses(inner, name, cells, error)
   }
 
   before = @nested.get(path) else fail NoDrawing { path }
-  grid = before.with_name(name, placement)
-  var nested = @nested.filter((other, _) => not is_lost(other, path, grid))
-  nested[path] = grid
-  prove every other, _ in @nested { nested.has(other) == has_area(@grid, nested, other) } by {
-    lost_by_parent(other, path, nested[path])
-  }
-
-  Layout { grid: @grid, nested }
-}
-
-// Whether a path leads through an area that a drawing no longer has, now that it's `changed`.
-fn is_lost(path: Str, drawing: Str?, changed: Grid) -> Bool {
-  area_on_the_way(path, drawing) is some(name) and not changed.areas.has(name)
-}
-
-// Each area that remains keeps its drawing. None is added, and only the one at `changed` differs.
-spec fn Layout.keeps_drawings_of(self, before: Layout, changed: Str?) -> Bool {
-  (every path, _ in before.nested {
-    if has_area(@grid, @nested, path) { @nested.has(path) }
-  })
-    and every path, grid in @nested {
-      before.nested.get(path) is some(was) and (path == changed or identical(grid, was))
-    }
+  with_drawing(self, path, grid_with_name(before, name, placement))
 }
 
 // Fails at the first line that's wrong.
@@ -333,7 +314,7 @@ fn read_drawing(
   read_grid(drawing, heading, edit budget)
 }
 
-fn has_area(outermost: Grid, nested: Map<Text, Grid>, path: Str) -> Bool {
+pub fn has_area(outermost: Grid, nested: Map<Text, Grid>, path: Str) -> Bool {
   claim if not path.has('.') { result == outermost.areas.has(path) }
   claim every parent, grid in nested {
     every name: Text {

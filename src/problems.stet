@@ -1,5 +1,4 @@
-// Why a drawing or a change is refused, and where.
-import ./reshaping { Hole }
+// Why a drawing is refused, and where.
 import ./shapes { Flaw }
 import ./sizes { is_unsupported_size, looks_like_minmax }
 import ./words { Word, quoted }
@@ -69,21 +68,6 @@ Problem is Shown {
       :drawn_twice(path) => "{quoted(path)} already holds a drawing"
       :break_in_comment(mark) =>
         "a comment can't have {quoted("{mark}")}, which may show as a line break"
-    }
-  }
-}
-
-pub type ChangeError = bad_name(Text) | not_a_rectangle(Hole)
-
-ChangeError is Shown {
-  fn text(self) -> Text {
-    match self {
-      :bad_name("auto") => "'auto' is a size, and can't be a name"
-      :bad_name(word) if is_unsupported_size(word) =>
-        "{quoted(word)} is a size in CSS, and can't be a name"
-      :bad_name(word) => "{quoted(word)} isn't a name, such as side, or a dot"
-      :not_a_rectangle(Hole { name, cell, outline }) =>
-        "{quoted(name)} wouldn't be one rectangle: it would span {outline}, but not have {cell}"
     }
   }
 }

@@ -4,7 +4,7 @@
 // of its cells. `max_expansion` bounds that work for a text, but nothing does for a change.
 part proofs/reshaping
 
-import ./geometry { Cell, Rect, Span }
+import ./geometry { Cell, Rect, Span, around }
 
 // `outline` is the smallest rectangle around the cells that would have the name, and `cell` is the
 // first one in it that wouldn't.
@@ -62,10 +62,6 @@ fn check_filled(name: Str, outline: Rect, has_name: pure fn(Cell) -> Bool) fails
       if not has_name(cell) { fail Hole { name, cell, outline } }
     }
   }
-}
-
-fn around(a: Span, b: Span) -> Span {
-  Span { start: min(a.start, b.start), end: max(a.end, b.end) }
 }
 
 fn covers(outer: Span, inner: Span) -> Bool {

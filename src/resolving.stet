@@ -1,5 +1,5 @@
 // Turns a placement into row and column numbers on a grid.
-import ./geometry { Axis, Rect, Span }
+import ./geometry { Axis, Rect, Span, around }
 import ./grid { Grid, area_of_line, is_within }
 import ./placement { Line, Number, Placement, PlacementError, Range }
 
@@ -49,10 +49,7 @@ fn implied(grid: Grid, axis: Axis, other: Range?) -> Span fails PlacementError {
   }
 
   (first, second) = spans
-  if first is some(a) and second is some(b) {
-    return Span { start: min(a.start, b.start), end: max(a.end, b.end) }
-  }
-
+  if first is some(a) and second is some(b) { return around(a, b) }
   first else second else Span { start: 1, end: grid.count(axis) + 1 }
 }
 

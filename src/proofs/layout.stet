@@ -140,17 +140,3 @@ proof fn same_area(lines: [Words], a: Grid, b: Grid, name: Str) {
   prove writes(lines, Cell { row: other.rows.start, column: other.columns.start }, name)
   prove writes(lines, Cell { row: other.rows.last(), column: other.columns.last() }, name)
 }
-
-// A path is lost just if its own area is gone from the changed grid, or its parent is lost.
-proof fn lost_by_parent(path: Str, drawing: Str?, changed: Grid) {
-  require path.size <= Size.max_items(), if drawing is some(own) { own.size <= Size.max_items() }
-
-  spec (parent, name) = (parent_of(path), split_path(path).1)
-
-  claim is_lost(path, drawing, changed)
-    == if parent == drawing {
-      not changed.areas.has(name)
-    } else {
-      parent is some(above) and is_lost(above, drawing, changed)
-    }
-}
