@@ -12,9 +12,11 @@ import ./src/grid
 import ./src/layout
 import ./src/meaning
 import ./src/measuring
+import ./src/parsing
 import ./src/paths
 import ./src/placement
 import ./src/problems
+import ./src/proofs/one_meaning
 import ./src/reshaping
 import ./src/settings
 import ./src/shapes
@@ -78,7 +80,7 @@ pub fn parse(text: Str, max_expansion: Size = default_max_expansion) -> Layout f
     meaning.is_fair(words.lines_of_words(text), error) or words.hides_a_break(text)
   }
 
-  layout.read_layout(text, max_expansion)
+  parsing.read_layout(text, max_expansion)
 }
 
 // Drawing a layout and parsing it again gives the same areas and sizes, at any max_expansion.
@@ -91,7 +93,7 @@ pub proof fn a_drawn_layout_reads_back(drawn: Layout, max_expansion: Size) {
   if drawn.sizes_read_back() and drawn.draw() returns text {
     lines = words.lines_of_words(text)
     layout.drawn_text_is_read(drawn, text, lines)
-    if parse(text, max_expansion) returns again { layout.one_layout(lines, again, drawn) }
+    if parse(text, max_expansion) returns again { one_meaning.one_layout(lines, again, drawn) }
   }
 }
 
@@ -106,6 +108,6 @@ pub proof fn a_drawn_grid_reads_back(drawn: Grid, max_expansion: Size) {
     layout.text_is_complete(alone, text, [])
     lines = words.lines_of_words(text)
     layout.drawn_text_is_read(alone, text, lines)
-    if parse(text, max_expansion) returns again { layout.one_layout(lines, again, alone) }
+    if parse(text, max_expansion) returns again { one_meaning.one_layout(lines, again, alone) }
   }
 }

@@ -139,43 +139,6 @@ pub proof fn text_is_complete(layout: Layout, text: [u8], paths: [Text]) {
   }
 }
 
-// A drawing has only one grid.
-proof fn one_grid(lines: [Words], a: Grid, b: Grid) {
-  require draws(lines, a), draws(lines, b)
-
-  claim a == b
-
-  same_areas(lines, a, b)
-  one_order(a.empty_cells, b.empty_cells)
-}
-
-proof fn one_order(a: [Cell], b: [Cell]) {
-  require is_in_reading_order(a), is_in_reading_order(b)
-  require every cell: Cell { a.has(cell) == b.has(cell) }
-  decreases a.size
-
-  claim a == b
-
-  if a.size > 0 and b.size > 0 { one_order(a[1..], b[1..]) }
-}
-
-pub proof fn one_layout(lines: [Words], a: Layout, b: Layout) {
-  require lays_out(lines, a), lays_out(lines, b)
-
-  claim a == b
-
-  one_grid(lines_from(lines, 0), a.grid, b.grid)
-  prove every at, line in lines {
-    if path_of(line) is some(path) { a.nested.get(path) == b.nested.get(path) }
-  } by {
-    if path_of(line) is some(path)
-        and a.nested.get(path) is some(one)
-        and b.nested.get(path) is some(other) {
-      one_grid(lines_from(lines, at + 1), one, other)
-    }
-  }
-}
-
 // `parse` has no fair reason to refuse a text that was drawn.
 pub proof fn drawn_text_is_read(layout: Layout, text: Str, lines: List<Words>) {
   require layout.is_drawn_as(text)

@@ -1,5 +1,5 @@
-// Lemmas and loop invariants for layout.stet.
-part of layout
+// Lemmas and loop invariants for parsing.stet.
+part of parsing
 
 // Each heading above line `next` has its grid, unless it was refused, and there are no other grids.
 spec fn has_drawings_before(
@@ -114,29 +114,4 @@ proof fn orphan_is_real(
       same_areas(lines_from(lines, heading + 1), found, given)
     }
   }
-}
-
-proof fn same_areas(lines: [Words], a: Grid, b: Grid) {
-  require draws(lines, a), draws(lines, b)
-
-  claim a.areas == b.areas
-
-  prove every name, _ in a.areas { b.areas.get(name) == a.areas.get(name) } by {
-    same_area(lines, a, b, name)
-  }
-
-  prove every name, _ in b.areas { a.areas.get(name) == b.areas.get(name) }
-}
-
-proof fn same_area(lines: [Words], a: Grid, b: Grid, name: Str) {
-  require draws(lines, a), draws(lines, b), a.areas.has(name)
-
-  claim b.areas.get(name) == a.areas.get(name)
-
-  rect = a.areas[name]
-  prove writes(lines, Cell { row: rect.rows.start, column: rect.columns.start }, name)
-  prove writes(lines, Cell { row: rect.rows.last(), column: rect.columns.last() }, name)
-  other = b.areas[name]
-  prove writes(lines, Cell { row: other.rows.start, column: other.columns.start }, name)
-  prove writes(lines, Cell { row: other.rows.last(), column: other.columns.last() }, name)
 }
