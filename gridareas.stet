@@ -17,6 +17,7 @@ import ./src/paths
 import ./src/placement
 import ./src/problems
 import ./src/proofs/one_meaning
+import ./src/proofs/round_trip
 import ./src/reshaping
 import ./src/settings
 import ./src/shapes
@@ -92,7 +93,7 @@ pub proof fn a_drawn_layout_reads_back(drawn: Layout, max_expansion: Size) {
 
   if drawn.sizes_read_back() and drawn.draw() returns text {
     lines = words.lines_of_words(text)
-    layout.drawn_text_is_read(drawn, text, lines)
+    round_trip.drawn_text_is_read(drawn, text, lines)
     if parse(text, max_expansion) returns again { one_meaning.one_layout(lines, again, drawn) }
   }
 }
@@ -105,9 +106,9 @@ pub proof fn a_drawn_grid_reads_back(drawn: Grid, max_expansion: Size) {
 
   if drawing.sizes_read_back(drawn) and drawn.draw() returns text {
     alone = layout.holding(drawn)
-    layout.text_is_complete(alone, text, [])
+    round_trip.text_is_complete(alone, text, [])
     lines = words.lines_of_words(text)
-    layout.drawn_text_is_read(alone, text, lines)
+    round_trip.drawn_text_is_read(alone, text, lines)
     if parse(text, max_expansion) returns again { one_meaning.one_layout(lines, again, alone) }
   }
 }

@@ -1,21 +1,20 @@
 // A whole drawing, with the drawings inside its areas, and the calls that can be made on it.
-part proofs/layout_text
-
 import ./changing {
   ChangeError, grid_with_name, is_changed_from, keeps_drawings_of, refuses, with_drawing,
 }
-import ./drawing { draw_grid, is_table_of, ruler_height, sizes_read_back }
+import ./drawing { draw_grid, sizes_read_back }
 import ./grid { Grid }
 import ./lengths
-import ./meaning { copies, draws, is_fair, is_well_formed, lines_from, path_of, spells }
+import ./meaning { spells }
 import ./measuring { MeasureError, Measurement, checked, measure_layout }
 import ./paths { NoDrawing, is_path, split_path }
 import ./placement { PlacementError }
-import ./problems { ParseError }
-import ./proofs/round_trip { table_draws_its_grid, table_in }
-import ./proofs/spacing { is_unbroken, is_whole_lines, word_table }
+import ./proofs/round_trip {
+  has_no_counts, is_written_in, section_is_added, table_in, text_is_complete,
+}
+import ./proofs/spacing { word_table }
 import ./settings { Settings }
-import ./words { Words, hides_a_break, is_one_word, lines_in, unmarked, words_in }
+import ./words { Words }
 
 // `grid` is the outermost drawing. `nested` has all of the others, in the order they were written,
 // each under its area's path, such as "main" or "main.chart". Being flat, it can hold any depth.
@@ -47,7 +46,7 @@ pub fn Layout.draw(self) -> Text {
 
     // The text so far has the outermost grid, and a section for each path that's done.
     invariant if @sizes_read_back() {
-      @is_written_in(word_table(text), paths) and not text.has('#')
+      is_written_in(self, word_table(text), paths) and not text.has('#')
     }
 
     inner = draw_grid(grid, "  ")
@@ -177,3 +176,21 @@ pub fn has_area(outermost: Grid, nested: Map<Text, Grid>, path: Str) -> Bool {
   parent = drawing else return outermost.areas.has(name)
   nested.get(parent) is some(grid) and grid.areas.has(name)
 }
+
+// The claims on the round trip are written in these terms.
+
+pub spec fn Layout.sizes_read_back(self) -> Bool {
+  sizes_read_back(@grid) and every _, grid in @nested { sizes_read_back(grid) }
+}
+
+// Any words that the text splits into spell the layout, and have no counts. It has no comments.
+pub spec fn Layout.is_drawn_as(self, text: [u8]) -> Bool {
+  opaque
+
+  not text.starts_with("\u{feff}") and not text.has('#') and every lines: List<Words> {
+    if table_in(lines) == word_table(text) { spells(lines, self) and has_no_counts(lines) }
+  }
+}
+
+// The layout that has just this grid.
+pub spec fn holding(grid: Grid) -> Layout { Layout { grid, nested: Map() } }
