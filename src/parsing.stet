@@ -1,7 +1,8 @@
-// Reads a whole text into a Layout. reading.stet reads each of its drawings.
+// Reads a whole text into a Layout. sections.stet cuts it into drawings, and reading.stet reads the
+// lines of each.
 part proofs/parsing
 
-import ./comments { are_by_line, breaks_in_comments }
+import ./comments { breaks_in_comments }
 import ./grid { Grid }
 import ./layout { Layout, has_area, layout_of }
 import ./meaning {
@@ -13,7 +14,15 @@ import ./problems { ParseError, error_at }
 import ./proofs/one_meaning { same_areas }
 import ./reading { read_grid }
 import ./repeats { Budget }
+import ./sections { Passage, Section, are_sections_of }
 import ./words { Word, Words, hides_a_break, lines_of_words }
+
+// What came of reading the sections: the grids and the refused drawings, by path.
+type Nested {
+  grids: Map<Text, Grid> = Map(),
+  refused: Set<Text> = Set(),
+  first_error: ParseError? = none,
+}
 
 // Fails at the first line that's wrong.
 pub fn read_layout(text: Str, max_expansion: Size) -> Layout fails ParseError {
@@ -24,142 +33,110 @@ pub fn read_layout(text: Str, max_expansion: Size) -> Layout fails ParseError {
 
   lines = lines_of_words(text)
   breaks = breaks_in_comments(text)
+  whole = Passage { lines, breaks }
   var budget = Budget.new(max_expansion)
-  grid = read_drawing(lines, 0, Word { text: "", line: 1, column: 1 }, breaks, edit budget)
+  proof refusals_are_fair(lines, 0)
+  grid = read_drawing(whole.first_drawing(), edit budget)
+    else fail ParseError { line: 1, column: 1, problem: :no_rows }
 
-  // Reading goes on past an error, since a heading above it may depend on a drawing below it.
-  var nested = Map<Text, Grid>(), refused = Set<Text>(), first_error: ParseError? = none
-  for at, words in lines {
-    invariant first_error is not none or refused.is_empty()
-    invariant has_drawings_before(lines, at, nested, refused)
-    invariant first_error is not none or are_good_sections_before(lines, at)
+  sections = whole.sections()
+  nested = read_sections(sections, edit budget)
+  if nested.first_orphan(sections, grid) is some(heading) {
+    proof orphan_is_real(lines, sections, grid, nested, heading.text)
+    fail error_at(heading, :no_such_area(heading.text))
+  }
 
-    // The error that's waiting already meets this function's claims.
-    invariant if first_error is some(error) {
-      is_true_of_a_drawing(lines, error) and (is_fair(lines, error) or breaks.size > 0)
-    }
+  if nested.first_error is some(error) {
+    proof blame_is_fair(lines, sections, error)
+    fail error
+  }
 
-    invariant first_error is not none or are_under_headings_from(lines, at, breaks)
+  proof every_section_is_read(lines, sections, grid, nested)
+  layout_of(grid, nested.grids)
+}
 
-    heading = heading_of(words) else continue
-    nested[heading.text] = read_nested(lines, at, heading, nested, breaks, edit budget) catch e {
-      refused.add(heading.text)
-      if first_error is none { first_error = e }
+// Reading goes on past an error, since a heading above it may depend on a drawing below it.
+fn read_sections(sections: [Section], edit budget: Budget) -> Nested {
+  claim result.is_read_from(sections, sections.size)
+
+  var nested = Nested {}
+  for index, section in sections {
+    invariant nested.is_read_from(sections, index)
+
+    path = section.heading.text
+    nested.grids[path] = read_section(section, nested.grids, edit budget) catch e {
+      nested.refused.add(path)
+      if nested.first_error is none { nested.first_error = e }
       continue
     }
   }
 
-  for at, words in lines {
-    invariant first_error is not none or every line in lines[..at] {
-      if heading_of(line) is some(done) { has_area(grid, nested, done.text) }
-    }
-
-    heading = heading_of(words) else continue
-    if first_error is some(e) and (e.line, e.column) <= (heading.line, heading.column) { break }
-    if split_path(heading.text).0 is some(parent) and refused.has(parent) { continue }
-    if not has_area(grid, nested, heading.text) {
-      proof orphan_is_real(lines, at, heading.text, grid, nested, refused)
-      fail error_at(heading, :no_such_area(heading.text))
-    }
-  }
-
-  if first_error is some(e) { fail e }
-
-  // Every break is in some drawing, and none of those was refused.
-  prove if breaks.size > 0 { is_under_a_heading(lines, lines.size, breaks[0].line) }
-
-  layout = layout_of(grid, nested)
-  proof every_section_is_read(lines, layout, refused)
-  layout
+  nested
 }
 
-// Returns a heading without its colon, or none if the line isn't meant as a heading.
-fn heading_of(words: Words) -> Word? {
-  from words
-
-  Word { ..words[0], text: try words[0].text.strip_suffix(":") }
-}
-
-// Returns the lines from `start` up to the next heading.
-fn drawing_at(lines: [Words], start: Size) -> [Words] {
-  require start <= lines.size
-
-  claim identical(result, lines_from(lines, start))
-
-  rest = lines[start..]
-  rest[..rest.find_where(words => heading_of(words) is not none) else rest.size]
-}
-
-// Reads the drawing whose heading is `lines[at]`.
-fn read_nested(
-  lines: [Words],
-  at: Size,
-  heading: Word,
-  nested: Map<Text, Grid>,
-  breaks: [ParseError],
-  edit budget: Budget,
-) -> Grid fails ParseError {
-  require at < lines.size
-  proved require are_by_line(breaks)
-  proved require path_of(lines[at]) == heading.text
-  proved require if nested.has(heading.text) {
-    lines[..at].any(line => path_of(line) == heading.text)
-  }
-
+fn read_section(section: Section, above: Map<Text, Grid>, edit budget: Budget) -> Grid
+    fails ParseError {
   claim if succeeds {
-    draws(lines_from(lines, at + 1), result)
-      and is_well_formed(lines_from(lines, at + 1))
-      and lines[at].size == 1
-      and is_path(heading.text)
-      and not nested.has(heading.text)
-      and are_outside(lines, at + 1, heading.line, breaks)
+    has_good_heading(section)
+      and not above.has(section.heading.text)
+      and is_read_as(section.drawing, result)
   }
 
   claim if fails error {
-    is_true_of_a_drawing(lines, error) and (is_fair(lines, error) or breaks.size > 0)
+    is_refusal_of(section, above.has(section.heading.text), error)
   }
 
-  path = heading.text
-  if lines[at].size > 1 or not is_path(path) { fail error_at(heading, :bad_heading) }
-  if nested.has(path) { fail error_at(heading, :drawn_twice(path)) }
-  read_drawing(lines, at + 1, heading, breaks, edit budget)
+  heading = section.heading
+  if not section.is_alone or not is_path(heading.text) { fail error_at(heading, :bad_heading) }
+  if above.has(heading.text) { fail error_at(heading, :drawn_twice(heading.text)) }
+  read_drawing(section.drawing, edit budget) else fail error_at(heading, :no_rows)
 }
 
-// Reads the drawing that begins at `lines[start]`. Its comments are those from its heading's line
-// down to the next heading, and it's refused if one of them has any of the `breaks`.
-fn read_drawing(
-  lines: [Words],
-  start: Size,
-  heading: Word,
-  breaks: [ParseError],
-  edit budget: Budget,
-) -> Grid fails ParseError {
-  require start <= lines.size
-  proved require start == 0 or path_of(lines[start - 1]) is not none
-  proved require are_by_line(breaks)
-
+// Returns none if the drawing has no rows, and nothing else is wrong with it. A break in a comment
+// comes ahead of that, since it may be hiding them, and after any other mistake on its own line.
+fn read_drawing(drawing: Passage, edit budget: Budget) -> Grid? fails ParseError {
   claim if succeeds {
-    draws(lines_from(lines, start), result)
-      and is_well_formed(lines_from(lines, start))
-      and are_outside(lines, start, heading.line, breaks)
+    if result is some(grid) { is_read_as(drawing, grid) } else { not is_well_formed(drawing.lines) }
   }
 
-  claim if fails error {
-    is_true_of_a_drawing(lines, error) and (is_fair(lines, error) or breaks.size > 0)
+  claim if fails error { is_at_fault(drawing, error) }
+
+  bad_comment = drawing.breaks.first()
+  grid = read_grid(drawing.lines, edit budget) catch e {
+    if bad_comment is some(error) and error.line < e.line { fail error }
+    fail e
   }
 
-  proof refusals_are_fair(lines, start)
-  drawing = drawing_at(lines, start)
-  next_heading = lines.get(start + drawing.size)
-  hidden = breaks.get(breaks.partition_point(each => each.line < heading.line))
-  if hidden is some(first) and not (next_heading is some(next) and next[0].line <= first.line) {
-    // A mistake before the break comes first. But the comment may be hiding the drawing's rows.
-    _ = read_grid(drawing, heading, edit budget) catch e {
-      if e.line <= first.line and e.problem is not :no_rows { fail e }
-    }
+  if bad_comment is some(error) { fail error }
+  grid
+}
 
-    fail first
+// Returns the first heading whose area doesn't exist, unless another error comes before it. That
+// can be told only once all of the drawings are read, since they may come in any order.
+fn Nested.first_orphan(self, sections: [Section], outermost: Grid) -> Word? {
+  from sections
+
+  claim if result is some(heading) {
+    @is_orphan(heading.text, outermost)
+      and any section in sections { section.heading.text == heading.text }
   }
 
-  read_grid(drawing, heading, edit budget)
+  claim if result is none and @first_error is none {
+    every section in sections { not @is_orphan(section.heading.text, outermost) }
+  }
+
+  for section in sections {
+    heading = section.heading
+    if @first_error is some(e) and (e.line, e.column) <= (heading.line, heading.column) { break }
+    if @is_orphan(heading.text, outermost) { return heading }
+  }
+
+  none
+}
+
+// A path isn't looked up in a drawing that was refused, since its area may be just what's
+// misspelled.
+fn Nested.is_orphan(self, path: Str, outermost: Grid) -> Bool {
+  if split_path(path).0 is some(parent) and @refused.has(parent) { return false }
+  not has_area(outermost, @grids, path)
 }

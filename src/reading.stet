@@ -47,10 +47,11 @@ type Draft {
     if @ruler is some(ruler) { ruler.sizes.size == row.cells.size }
   }
 
-// Fails at the first line that's wrong. A drawing with no rows is reported at `start`.
-pub fn read_grid(lines: [Words], start: Word, edit budget: Budget) -> Grid fails ParseError {
+// Fails at the first line that's wrong. Returns none if no line is wrong, but none is a row.
+pub fn read_grid(lines: [Words], edit budget: Budget) -> Grid? fails ParseError {
   claim terminates
-  claim if succeeds { draws(lines, result) and is_well_formed(lines) }
+  claim if succeeds and result is some(grid) { draws(lines, grid) }
+  claim if succeeds { (result is not none) == is_well_formed(lines) }
   claim if fails error { is_true_of(lines, error) }
   claim if is_well_formed(lines) and fails error {
     error.problem is :not_a_rectangle(_) or any line in lines { is_over_limit(line, error) }
@@ -70,7 +71,7 @@ pub fn read_grid(lines: [Words], start: Word, edit budget: Budget) -> Grid fails
     }
   }
 
-  if draft.rows.is_empty() { fail error_at(start, :no_rows) }
+  if draft.rows.is_empty() { return none }
   draft.grid()
 }
 

@@ -1,57 +1,86 @@
-// Lemmas and loop invariants for parsing.stet.
+// Lemmas and loop invariants for parsing.stet. Its functions make their claims about sections, and
+// the lemmas carry those over to the text's lines, which is what `parse` makes its claims about.
 part of parsing
 
-// Each heading above line `next` has its grid, unless it was refused, and there are no other grids.
-spec fn has_drawings_before(
-  lines: [Words],
-  next: Int,
-  nested: Map<Text, Grid>,
-  refused: Set<Text>,
-) -> Bool {
-  0 <= next <= lines.size
-    and (every path, _ in nested {
-      is_path(path) and lines[..next].any(line => path_of(line) == path)
+spec fn is_read_as(drawing: Passage, grid: Grid) -> Bool {
+  draws(drawing.lines, grid) and is_well_formed(drawing.lines) and not drawing.has_break()
+}
+
+spec fn has_good_heading(section: Section) -> Bool {
+  section.is_alone and is_path(section.heading.text)
+}
+
+// Something really is wrong with the drawing.
+spec fn is_at_fault(drawing: Passage, error: ParseError) -> Bool {
+  is_true_of(drawing.lines, error)
+    and (drawing.has_break()
+      or not is_well_formed(drawing.lines)
+      or error.problem is :not_a_rectangle(_)
+      or any line in drawing.lines { is_over_limit(line, error) })
+}
+
+// Something really is wrong with the section's drawing or its heading.
+spec fn is_refusal_of(section: Section, is_repeated: Bool, error: ParseError) -> Bool {
+  is_at_fault(section.drawing, error)
+    or (error.problem is not :not_a_rectangle(_) and (is_repeated or not has_good_heading(section)))
+}
+
+spec fn is_repeated(sections: [Section], index: Int) -> Bool {
+  0 <= index < sections.size and any earlier in 0..index {
+    sections[earlier].heading.text == sections[index].heading.text
+  }
+}
+
+// This is what the first `count` sections come to.
+spec fn Nested.is_read_from(self, sections: [Section], count: Int) -> Bool {
+  0 <= count <= sections.size
+    and (every path, _ in @grids {
+      is_path(path) and any index in 0..count { sections[index].heading.text == path }
     })
-    and every at in 0..next {
-      if path_of(lines[at]) is some(path) and not refused.has(path) {
-        nested.get(path) is some(grid) and draws(lines_from(lines, at + 1), grid)
+    and (every index in 0..count {
+      @refused.has(sections[index].heading.text)
+        or (@grids.get(sections[index].heading.text) is some(grid)
+          and is_read_as(sections[index].drawing, grid))
+    })
+    and if @first_error is some(error) {
+      any index in 0..count {
+        is_refusal_of(sections[index], is_repeated(sections, index), error)
+      }
+    } else {
+      @refused.is_empty() and every index in 0..count {
+        has_good_heading(sections[index]) and not is_repeated(sections, index)
       }
     }
 }
 
-// Each heading above line `next` is alone on its line, is new, and has a well-formed drawing.
-spec fn are_good_sections_before(lines: [Words], next: Int) -> Bool {
-  0 <= next <= lines.size and every at in 0..next {
-    if path_of(lines[at]) is some(path) {
-      lines[at].size == 1
-        and is_well_formed(lines_from(lines, at + 1))
-        and every earlier in lines[..at] { path_of(earlier) != path }
+proof fn every_section_is_read(lines: [Words], sections: [Section], grid: Grid, nested: Nested) {
+  require are_sections_of(sections, lines), nested.is_read_from(sections, sections.size)
+  require draws(lines_from(lines, 0), grid), is_well_formed(lines_from(lines, 0))
+  require nested.first_error is none
+
+  claim every layout: Layout {
+    if identical(layout.grid, grid) and identical(layout.nested, nested.grids) {
+      spells(lines, layout)
     }
   }
 }
 
-proof fn every_section_is_read(lines: [Words], layout: Layout, refused: Set<Text>) {
-  require draws(lines_from(lines, 0), layout.grid), is_well_formed(lines_from(lines, 0))
-  require has_drawings_before(lines, lines.size, layout.nested, refused), refused.is_empty()
-  require are_good_sections_before(lines, lines.size)
-
-  claim spells(lines, layout)
-}
-
-// Each break is above line `top` of the text, or else under a heading after `lines[start]`.
-spec fn are_outside(lines: [Words], start: Int, top: Int, breaks: [ParseError]) -> Bool {
-  every each in breaks {
-    each.line < top or is_under_a_heading(lines, start, each.line)
+// A text in which one section is rightly refused is rightly refused as a whole.
+proof fn blame_is_fair(lines: [Words], sections: [Section], error: ParseError) {
+  require are_sections_of(sections, lines)
+  require any index in 0..sections.size {
+    is_refusal_of(sections[index], is_repeated(sections, index), error)
   }
-}
 
-spec fn are_under_headings_from(lines: [Words], start: Int, breaks: [ParseError]) -> Bool {
-  every each in breaks { is_under_a_heading(lines, start, each.line) }
-}
+  claim is_true_of_a_drawing(lines, error)
+  claim is_fair(lines, error) or sections.any(each => each.drawing.has_break())
 
-spec fn is_under_a_heading(lines: [Words], start: Int, line: Int) -> Bool {
-  any at in 0..lines.size {
-    start <= at and path_of(lines[at]) is not none and lines[at][0].line <= line
+  prove every index, section in sections {
+    if is_refusal_of(section, is_repeated(sections, index), error) {
+      is_fair(lines, error) or section.drawing.has_break()
+    }
+  } by {
+    refusals_are_fair(lines, section.at + 1)
   }
 }
 
@@ -88,16 +117,14 @@ proof fn refusals_are_fair(lines: [Words], start: Int) {
 // A heading whose area is missing from the grids that were read has none in any layout.
 proof fn orphan_is_real(
   lines: [Words],
-  at: Int,
-  path: Str,
+  sections: [Section],
   grid: Grid,
-  nested: Map<Text, Grid>,
-  refused: Set<Text>,
+  nested: Nested,
+  path: Str,
 ) {
-  require 0 <= at < lines.size, path_of(lines[at]) == path
-  require draws(lines_from(lines, 0), grid), has_drawings_before(lines, lines.size, nested, refused)
-  require not has_area(grid, nested, path)
-  require if parent_of(path) is some(parent) { not refused.has(parent) }
+  require are_sections_of(sections, lines), nested.is_read_from(sections, sections.size)
+  require draws(lines_from(lines, 0), grid)
+  require any section in sections { section.heading.text == path }, nested.is_orphan(path, grid)
 
   claim every layout: Layout { not lays_out(lines, layout) }
 
@@ -108,10 +135,9 @@ proof fn orphan_is_real(
     same_areas(lines_from(lines, 0), grid, layout.grid)
     if parent_of(path) is some(parent)
         and layout.nested.get(parent) is some(given)
-        and nested.get(parent) is some(found)
-        and not refused.has(parent)
-        and lines.find_where(line => path_of(line) == parent) is some(heading) {
-      same_areas(lines_from(lines, heading + 1), found, given)
+        and nested.grids.get(parent) is some(found)
+        and sections.find_where(section => section.heading.text == parent) is some(index) {
+      same_areas(sections[index].drawing.lines, found, given)
     }
   }
 }
