@@ -6,6 +6,7 @@ pub module
 must only panic explicitly
 
 import ./src/changing
+import ./src/comments
 import ./src/drawing
 import ./src/geometry
 import ./src/grid
@@ -16,6 +17,7 @@ import ./src/parsing
 import ./src/paths
 import ./src/placement
 import ./src/problems
+import ./src/proofs/hashes
 import ./src/proofs/one_meaning
 import ./src/proofs/round_trip
 import ./src/reshaping
@@ -62,23 +64,30 @@ pub fn parse(text: Str, max_expansion: Size = default_max_expansion) -> Layout f
   claim never panics
 
   // Each name fills exactly its area, with repeats written out, and each track has its given size.
-  claim if succeeds { meaning.lays_out(words.lines_of_words(text), result) }
+  claim if succeeds { meaning.lays_out(words.scan(text).lines, result) }
 
   // Only a well-formed text is accepted, so no word, size or drawing is passed over.
-  claim if succeeds { meaning.spells(words.lines_of_words(text), result) }
+  claim if succeeds { meaning.spells(words.scan(text).lines, result) }
 
-  // No comment in it hides what an editor would show as another line.
-  claim if succeeds { not words.hides_a_break(text) }
+  // Each # in it is part of a comment, and no comment hides what an editor would show as another
+  // line.
+  claim if succeeds {
+    every line in words.scan(text).lines {
+      every word in line { not word.text.has('#') }
+    }
+  } by {
+    hashes.no_word_has_hash(words.scan(text).lines, result)
+  }
+
+  claim if succeeds { not comments.hides_a_break(text) }
 
   // If it's refused for its shape, the name really isn't a rectangle, and the error's line and
   // column are those of the word for a cell that breaks it.
-  claim if fails error {
-    meaning.is_true_of_a_drawing(words.lines_of_words(text), error)
-  }
+  claim if fails error { meaning.is_true_of_a_drawing(words.scan(text).lines, error) }
 
   // A good text is accepted, unless its repeats go over max_expansion.
   claim if fails error {
-    meaning.is_fair(words.lines_of_words(text), error) or words.hides_a_break(text)
+    meaning.is_fair(words.scan(text).lines, error) or comments.hides_a_break(text)
   }
 
   parsing.read_layout(text, max_expansion)
@@ -92,7 +101,7 @@ pub proof fn a_drawn_layout_reads_back(drawn: Layout, max_expansion: Size) {
   }
 
   if drawn.sizes_read_back() and drawn.draw() returns text {
-    lines = words.lines_of_words(text)
+    lines = words.scan(text).lines
     round_trip.drawn_text_is_read(drawn, text, lines)
     if parse(text, max_expansion) returns again { one_meaning.one_layout(lines, again, drawn) }
   }
@@ -107,7 +116,7 @@ pub proof fn a_drawn_grid_reads_back(drawn: Grid, max_expansion: Size) {
   if drawing.sizes_read_back(drawn) and drawn.draw() returns text {
     alone = layout.holding(drawn)
     round_trip.text_is_complete(alone, text, [])
-    lines = words.lines_of_words(text)
+    lines = words.scan(text).lines
     round_trip.drawn_text_is_read(alone, text, lines)
     if parse(text, max_expansion) returns again { one_meaning.one_layout(lines, again, alone) }
   }

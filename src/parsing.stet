@@ -2,7 +2,7 @@
 // lines of each.
 part proofs/parsing
 
-import ./comments { breaks_in_comments }
+import ./comments { first_break, hides_a_break }
 import ./grid { Grid }
 import ./layout { Layout, has_area, layout_of }
 import ./meaning {
@@ -15,7 +15,7 @@ import ./proofs/one_meaning { same_areas }
 import ./reading { read_grid }
 import ./repeats { Budget }
 import ./sections { Passage, Section, are_sections_of }
-import ./words { Word, Words, hides_a_break, lines_of_words }
+import ./words { Scan, Word, Words, scan }
 
 // What came of reading the sections: the grids and the refused drawings, by path.
 type Nested {
@@ -26,14 +26,13 @@ type Nested {
 
 // Fails at the first line that's wrong.
 pub fn read_layout(text: Str, max_expansion: Size) -> Layout fails ParseError {
-  claim if succeeds { spells(lines_of_words(text), result) }
-  claim if fails error { is_true_of_a_drawing(lines_of_words(text), error) }
+  claim if succeeds { spells(scan(text).lines, result) }
+  claim if fails error { is_true_of_a_drawing(scan(text).lines, error) }
   claim if succeeds { not hides_a_break(text) }
-  claim if fails error { is_fair(lines_of_words(text), error) or hides_a_break(text) }
+  claim if fails error { is_fair(scan(text).lines, error) or hides_a_break(text) }
 
-  lines = lines_of_words(text)
-  breaks = breaks_in_comments(text)
-  whole = Passage { lines, breaks }
+  Scan { lines, comments } = scan(text)
+  whole = Passage { lines, comments }
   var budget = Budget.new(max_expansion)
   proof refusals_are_fair(lines, 0)
   grid = read_drawing(whole.first_drawing(), edit budget)
@@ -101,7 +100,7 @@ fn read_drawing(drawing: Passage, edit budget: Budget) -> Grid? fails ParseError
 
   claim if fails error { is_at_fault(drawing, error) }
 
-  bad_comment = drawing.breaks.first()
+  bad_comment = first_break(drawing.comments)
   grid = read_grid(drawing.lines, edit budget) catch e {
     if bad_comment is some(error) and error.line < e.line { fail error }
     fail e

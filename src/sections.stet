@@ -1,10 +1,10 @@
 // Cuts a text at its headings, so that each drawing can be read by itself.
+import ./comments { has_break }
 import ./meaning { lines_from, path_of }
-import ./problems { ParseError }
 import ./words { Word, Words }
 
-// A stretch of the text: its lines of words, and the breaks in its comments.
-pub data Passage { lines: [Words], breaks: [ParseError] }
+// A stretch of the text: its lines of words, and its comments.
+pub data Passage { lines: [Words], comments: [Word] }
 
 // A heading without its colon, and the drawing under it. A comment on the heading's line belongs to
 // that drawing. `at` is the heading's index among the text's lines.
@@ -13,13 +13,13 @@ pub data Section { heading: Word, is_alone: Bool, drawing: Passage, at: ProofOnl
 // Returns what comes before the first heading.
 pub fn Passage.first_drawing(self) -> Passage {
   claim identical(result.lines, lines_from(@lines, 0))
-  claim @breaks.starts_with(result.breaks)
-  claim if result.lines.size == @lines.size { result.breaks.size == @breaks.size }
+  claim @comments.starts_with(result.comments)
+  claim if result.lines.size == @lines.size { result.comments.size == @comments.size }
 
   end = @lines.find_where(words => heading_of(words) is not none) else return self
   heading_line = @lines[end][0].line
-  count = @breaks.find_where(each => each.line >= heading_line) else @breaks.size
-  Passage { lines: @lines[..end], breaks: @breaks[..count] }
+  count = @comments.find_where(each => each.line >= heading_line) else @comments.size
+  Passage { lines: @lines[..end], comments: @comments[..count] }
 }
 
 // Returns all that comes after the first drawing.
@@ -30,18 +30,18 @@ pub fn Passage.sections(self) -> List<Section> {
   claim @has_break()
     == (@first_drawing().has_break() or result.any(each => each.drawing.has_break()))
 
-  var sections = List<Section>(), taken = @first_drawing().breaks.size
+  var sections = List<Section>(), taken = @first_drawing().comments.size
   for at, words in @lines {
     invariant are_sections_before(sections, @lines, at)
-    invariant taken == @breaks.size
+    invariant taken == @comments.size
       or any later in at..@lines.size { path_of(@lines[later]) is not none }
-    invariant taken <= @breaks.size
-    invariant (taken > 0)
+    invariant taken <= @comments.size
+    invariant @comments[..taken].any(comment => has_break(comment.text))
       == (@first_drawing().has_break() or sections.any(each => each.drawing.has_break()))
 
     heading = heading_of(words) else continue
-    drawing = Passage { lines: @lines[at + 1..], breaks: @breaks[taken..] }.first_drawing()
-    taken += drawing.breaks.size
+    drawing = Passage { lines: @lines[at + 1..], comments: @comments[taken..] }.first_drawing()
+    taken += drawing.comments.size
     sections.push(Section { heading, is_alone: words.size == 1, drawing, at: proof_only(at) })
   }
 
@@ -57,7 +57,7 @@ fn heading_of(words: Words) -> Word? {
 
 // The claims are written in these terms.
 
-pub spec fn Passage.has_break(self) -> Bool { @breaks.size > 0 }
+pub spec fn Passage.has_break(self) -> Bool { @comments.any(comment => has_break(comment.text)) }
 
 // Each heading has its section, in the same order, and there are no others.
 pub spec fn are_sections_of(sections: [Section], lines: [Words]) -> Bool {

@@ -62,7 +62,7 @@ pub fn looks_like_minmax(word: Str) -> Bool { word.starts_with("minmax(") }
 pub fn parse_size(word: Str) -> TrackSize? {
   claim terminates
   claim never panics
-  claim if result is some(size) { size.can_be_written() }
+  claim if result is some(size) { size.can_be_written() and not word.has('#') }
 
   // The whole word is read: it's "auto", or the number and then the unit, or a minmax of two.
   claim (result is some(:auto)) == (word == "auto")
@@ -91,7 +91,9 @@ fn parse_minmax(text: Str) -> TrackSize? {
 fn parse_amount(word: Str) -> (F64, Unit)? {
   claim if result is some((number, unit)) { is_writable(number) and is_amount(word, number, unit) }
 
-  if not looks_like_amount(word) { return none }
+  // `to_float` would refuse a # too, but proving that takes a long search, in every caller's
+  // release.
+  if not looks_like_amount(word) or word.has('#') { return none }
   digits = word.trim_chars(unit_characters)
   symbol = try word.strip_prefix(digits)
   unit = try Unit.all.first_where(unit => unit.symbol == symbol)

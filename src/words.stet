@@ -1,45 +1,53 @@
-// Splits a drawing into words that know where they came from.
+// Splits a text into words and comments that know where they came from.
 part proofs/words
 
 import unicode
 
 // The line and the column count from 1, and the column counts characters.
-pub data Word { text: Str, line: Int, column: Int }
+pub data Word { text: Str, line: Int, column: Size }
 
 // The words on a line that isn't blank.
 pub type Words = List<Word> where it.size >= 1
 
+// `lines` has each line that has any words. A comment is one Word, from its # to the end of its
+// line.
+pub data Scan { lines: List<Words>, comments: List<Word> }
+
 const blanks = ascii_set(" \t")
 const line_ends = ascii_set("\r\n")
 
-// Returns the words of each line that has any. A word that begins with # begins a comment.
-pub fn lines_of_words(text: Str) -> List<Words> {
+pub fn scan(text: Str) -> Scan {
   // No word is lost, made up or moved, and each knows where it is.
-  claim result.map(words => texts_of(words))
+  claim result.lines.map(words => texts_of(words))
     == lines_in(unmarked(text)).map(line => words_in(line)).filter(words => words.size > 0)
-  claim every words in result {
+  claim every words in result.lines {
     lines_in(unmarked(text)).get(words[0].line - 1) is some(line)
       and are_words_on(line, words[0].line, words)
   }
 
-  claim every at in 1..result.size { result[at - 1][0].line < result[at][0].line }
+  claim every at in 1..result.lines.size { result.lines[at - 1][0].line < result.lines[at][0].line }
 
-  var lines = List<Words>()
+  // Nor is any comment.
+  claim texts_of(result.comments) == comments_in(lines_in(unmarked(text)))
+
+  var lines = List<Words>(), comments = List<Word>()
   for index, line in split_lines(text.trim_prefix("\u{feff}")) {
     invariant lines.map(words => texts_of(words))
       == lines_in(unmarked(text))[..index]
         .map(each => words_in(each))
         .filter(words => words.size > 0)
+    invariant texts_of(comments) == comments_in(lines_in(unmarked(text))[..index])
 
-    words = words_on(line, index + 1)
+    (words, comment) = scan_line(line, index + 1)
     if not words.is_empty() { lines.push(words) }
+    if comment is some(found) { comments.push(found) }
   }
 
-  lines
+  Scan { lines, comments }
 }
 
 // A line ends at LF, CR LF or CR. `Str.lines` knows only the first two.
-pub fn split_lines(text: Str) -> List<Str> {
+fn split_lines(text: Str) -> List<Str> {
   claim result.map(line => line.bytes) == lines_in(text)
 
   var lines = List<Str>(), rest = text
@@ -57,8 +65,14 @@ pub fn split_lines(text: Str) -> List<Str> {
   lines
 }
 
-fn words_on(line: Str, number: Int) -> List<Word> {
-  claim are_words_on(line, number, result)
+// Returns a line's words and its comment, which begins at the first word that begins with a #.
+fn scan_line(line: Str, number: Int) -> (List<Word>, Word?) {
+  claim are_words_on(line, number, result.0)
+  claim if result.1 is some(comment) {
+    comment_in(line) == comment.text.bytes
+  } else {
+    comment_in(line) is none
+  }
 
   var words = List<Word>(), at = 0, column = 1
   loop {
@@ -66,16 +80,22 @@ fn words_on(line: Str, number: Int) -> List<Word> {
     invariant texts_of(words) + between_blanks(line.bytes[at..]) == between_blanks(line)
     invariant every word in texts_of(words) { not word.starts_with("#") }
     invariant are_words_before(line, number, words, column)
+    invariant at == 0 or is_blank(line.bytes[at - 1])
+    invariant every before in 0..at { not begins_comment(line, before) }
     decreases line.size - at
 
     end = at + line[at..].find_in_or_end(blanks)
     text = line[at..end]
     proof first_word(line.bytes[at..], end - at)
     proof char_counts_add(line.bytes[..at], text)
-    if text.starts_with("#") { return words }
+    if text.starts_with("#") {
+      proof first_comment(line, at)
+      return (words, Word { text: line[at..], line: number, column })
+    }
+
     prove appears_at(line, text, at)
     if not text.is_empty() { words.push(Word { text, line: number, column }) }
-    if end == line.size { return words }
+    if end == line.size { return (words, none) }
     column += text.char_count() + 1
     at = end + 1
   }
@@ -122,15 +142,16 @@ pub spec fn words_in(line: [u8]) -> [[u8]] {
   all[..all.find_where(word => word.starts_with("#")) else all.size]
 }
 
-pub spec fn hides_a_break(text: [u8]) -> Bool {
-  lines_in(unmarked(text)).any(line => has_hidden_break(line))
+// The rest of the line, from that word on.
+pub spec fn comment_in(line: [u8]) -> [u8]? {
+  line[try range_list(0, line.size).find_where(at => begins_comment(line, at))..]
 }
 
-// Something that an editor may show as a line break comes after a #.
-pub spec fn has_hidden_break(line: [u8]) -> Bool {
-  line.cut('#').1 is some(rest)
-    and any code in utf8_chars(rest) { code is 0x0b | 0x0c | 0x85 | 0x2028 | 0x2029 }
+spec fn begins_comment(line: [u8], at: Int) -> Bool {
+  0 <= at < line.size and line[at] == '#' and (at == 0 or is_blank(line[at - 1]))
 }
+
+pub spec fn comments_in(lines: [[u8]]) -> [[u8]] { lines.filter_map(line => comment_in(line)) }
 
 pub spec fn texts_of(words: [Word]) -> [[u8]] { words.map(word => word.text.bytes) }
 

@@ -7,6 +7,7 @@
 // 3. So the whole text spells the layout (`text_is_complete`), and `parse` has no fair reason to
 //    refuse it (`drawn_text_is_read`).
 // 4. What `parse` returns is spelled by the same words, so it's equal (one_meaning.stet).
+import ../comments { hides_a_break }
 import ../drawing { are_words_for, is_row_of, is_table_of, is_word_for, ruler_height }
 import ../geometry { Cell }
 import ../grid { Grid }
@@ -20,7 +21,7 @@ import ../names { is_area_name }
 import ../paths { is_path }
 import ../problems { ParseError }
 import ../sizes { TrackSize }
-import ../words { Word, Words, hides_a_break, is_one_word, lines_in, texts_of, unmarked, words_in }
+import ../words { Word, Words, is_one_word, lines_in, texts_of, unmarked, words_in }
 import ./spacing { is_unbroken, is_whole_lines, word_table }
 
 // One grid.
@@ -160,7 +161,7 @@ pub spec fn is_written_in(layout: Layout, table: [[[u8]]], paths: [Text]) -> Boo
     and is_written_in(layout, table[..start - 1], paths[..paths.size - 1])
 }
 
-proof fn heading_is_unbroken(path: Str) {
+pub proof fn heading_is_unbroken(path: Str) {
   require is_path(path)
 
   claim is_unbroken(path) and not path.has('*')

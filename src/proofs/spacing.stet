@@ -134,7 +134,7 @@ proof fn splits_at_space(a: [u8], b: [u8]) {
   if end < a.size { splits_at_space(a[end + 1..], b) }
 }
 
-// `lines_of_words` drops a byte order mark, and `word_table` doesn't.
+// `scan` drops a byte order mark, and `word_table` doesn't.
 pub proof fn mark_is_in_first_word(text: [u8]) {
   claim if text.starts_with("\u{feff}") {
     word_table(text).size >= 1 and word_table(text)[0][0].starts_with("\u{feff}")
