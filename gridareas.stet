@@ -64,9 +64,7 @@ pub fn parse(text: Str, max_expansion: Size = default_max_expansion) -> Layout f
   claim never panics
 
   // Each name fills exactly its area, with repeats written out, and each track has its given size.
-  claim if succeeds { meaning.lays_out(words.scan(text).lines, result) }
-
-  // Only a well-formed text is accepted, so no word, size or drawing is passed over.
+  // The text is well formed too, so no word, size or drawing is passed over.
   claim if succeeds { meaning.spells(words.scan(text).lines, result) }
 
   // Each # in it is part of a comment, and no comment hides what an editor would show as another

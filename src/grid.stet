@@ -190,9 +190,9 @@ spec fn is_listed(lines: [List<Text>], line: Int, area: Str, ending: Str) -> Boo
 pub fn Grid.place(self, placement: Str) -> Rect fails PlacementError {
   claim terminates
   claim never panics
-  claim if succeeds { is_within(result, @row_sizes.size, @column_sizes.size) }
 
-  // Once its words are read, it's accepted just if it fits, and lands where it asks on both axes.
+  // It's never outside the grid. Once its words are read, it's accepted just if it fits, and lands
+  // where it asks on both axes.
   claim if succeeds { lands_on(self, read_placement(placement), result) }
   claim every rect: Rect {
     if read_placement(placement) returns asked and lands_on(self, asked, rect) {

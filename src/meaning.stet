@@ -209,7 +209,7 @@ pub spec fn is_true_of_a_drawing(lines: [Words], error: ParseError) -> Bool {
   }
 }
 
-// The text is a good way to write the layout.
+// The text is a good way to write the layout: it lays it out, and breaks no rule of drawings.
 pub spec fn spells(lines: [Words], layout: Layout) -> Bool {
   lays_out(lines, layout) and is_well_formed(lines_from(lines, 0)) and every at, line in lines {
     if path_of(line) is some(path) {

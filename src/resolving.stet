@@ -123,7 +123,7 @@ fn counted(number: Number, last: Size) -> Int {
   if number < 0 { last + 1 + number } else { number }
 }
 
-// What a placement says about its rectangle.
+// The rectangle is inside the grid, and is where the placement says.
 pub spec fn lands_on(grid: Grid, placement: Placement, rect: Rect) -> Bool {
   is_within(rect, grid.row_sizes.size, grid.column_sizes.size)
     and is_asked_for(grid, :row, placement.rows, placement.columns, rect.rows)

@@ -2,6 +2,9 @@
 part of names
 
 proof fn name_is_plain(text: Str) {
+  // Keep this limit, though `stet prove` passes without it. A proof's strings can be of any size,
+  // and code's can't. The prover infers the limit here, but not when a program that imports the
+  // package is released. The scripts in test/ check that.
   require text.size <= Size.max_items()
 
   claim if text.chars.all(continues_name) {

@@ -20,6 +20,8 @@ proof fn only_rectangle(picture: Picture, name: Str, outline: Rect, rect: Rect) 
   look_at(picture, name, rect, Cell { row: top, column: outline.columns.end })
 }
 
+// It takes a Cell, whose numbers fit in an Int by its type. A caller's release wouldn't infer that
+// of a bare row and column, since a proof's numbers can be of any size.
 proof fn look_at(picture: Picture, name: Str, rect: Rect, cell: Cell) {
   require picture.fills(name, rect)
 

@@ -22,6 +22,7 @@ proof fn first_word(text: [u8], size: Int) {
   prove size == (text.find_where(is_blank) else text.size)
 }
 
+// The comment runs from the first place where one could begin.
 proof fn first_comment(line: [u8], at: Int) {
   require begins_comment(line, at), every before in 0..at { not begins_comment(line, before) }
 
