@@ -14,8 +14,8 @@ import ./problems { ParseError, error_at }
 import ./proofs/one_meaning { same_areas }
 import ./reading { read_grid }
 import ./repeats { Budget }
-import ./sections { Passage, Section, are_sections_of }
-import ./words { Scan, Word, Words, scan }
+import ./sections { Passage, Section, heading_of }
+import ./words { Scan, Word, Words, are_by_line, scan }
 
 // What came of reading the sections: the grids and the refused drawings, by path.
 type Nested {
@@ -38,32 +38,36 @@ pub fn read_layout(text: Str, max_expansion: Size) -> Layout fails ParseError {
   grid = read_drawing(whole.first_drawing(), edit budget)
     else fail ParseError { line: 1, column: 1, problem: :no_rows }
 
-  sections = whole.sections()
-  nested = read_sections(sections, edit budget)
-  if nested.first_orphan(sections, grid) is some(heading) {
-    proof orphan_is_real(lines, sections, grid, nested, heading.text)
+  nested = read_sections(whole, edit budget)
+  if nested.first_orphan(lines, grid) is some(heading) {
+    proof orphan_is_real(lines, grid, nested, heading.text)
     fail error_at(heading, :no_such_area(heading.text))
   }
 
-  if nested.first_error is some(error) {
-    proof blame_is_fair(lines, sections, error)
-    fail error
-  }
+  if nested.first_error is some(error) { fail error }
 
-  proof every_section_is_read(lines, sections, grid, nested)
+  // Every comment is in some drawing, and none of those was refused.
+  prove not whole.has_break()
+  proof every_section_is_read(lines, grid, nested)
   layout_of(grid, nested.grids)
 }
 
 // Reading goes on past an error, since a heading above it may depend on a drawing below it.
-fn read_sections(sections: [Section], edit budget: Budget) -> Nested {
-  claim result.is_read_from(sections, sections.size)
+fn read_sections(whole: Passage, edit budget: Budget) -> Nested {
+  proved require are_by_line(whole.comments) and whole.has_breaks_only_under(0)
+
+  claim result.has_drawings_before(whole.lines, whole.lines.size)
+  claim result.has_verdict_before(whole, whole.lines.size)
 
   var nested = Nested {}
-  for index, section in sections {
-    invariant nested.is_read_from(sections, index)
+  for at in 0..whole.lines.size {
+    invariant nested.has_drawings_before(whole.lines, at)
+    invariant nested.has_verdict_before(whole, at)
 
+    section = whole.section_at(at) else continue
     path = section.heading.text
     nested.grids[path] = read_section(section, nested.grids, edit budget) catch e {
+      proof refusal_is_right(whole, at, section, nested.grids, e)
       nested.refused.add(path)
       if nested.first_error is none { nested.first_error = e }
       continue
@@ -112,20 +116,21 @@ fn read_drawing(drawing: Passage, edit budget: Budget) -> Grid? fails ParseError
 
 // Returns the first heading whose area doesn't exist, unless another error comes before it. That
 // can be told only once all of the drawings are read, since they may come in any order.
-fn Nested.first_orphan(self, sections: [Section], outermost: Grid) -> Word? {
-  from sections
+fn Nested.first_orphan(self, lines: [Words], outermost: Grid) -> Word? {
+  from lines
 
   claim if result is some(heading) {
-    @is_orphan(heading.text, outermost)
-      and any section in sections { section.heading.text == heading.text }
+    @is_orphan(heading.text, outermost) and lines.any(line => path_of(line) == heading.text)
   }
 
   claim if result is none and @first_error is none {
-    every section in sections { not @is_orphan(section.heading.text, outermost) }
+    every line in lines {
+      if path_of(line) is some(path) { not @is_orphan(path, outermost) }
+    }
   }
 
-  for section in sections {
-    heading = section.heading
+  for words in lines {
+    heading = heading_of(words) else continue
     if @first_error is some(e) and (e.line, e.column) <= (heading.line, heading.column) { break }
     if @is_orphan(heading.text, outermost) { return heading }
   }

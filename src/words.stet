@@ -29,6 +29,7 @@ pub fn scan(text: Str) -> Scan {
 
   // Nor is any comment.
   claim texts_of(result.comments) == comments_in(lines_in(unmarked(text)))
+  claim are_by_line(result.comments)
 
   var lines = List<Words>(), comments = List<Word>()
   for index, line in split_lines(text.trim_prefix("\u{feff}")) {
@@ -37,6 +38,7 @@ pub fn scan(text: Str) -> Scan {
         .map(each => words_in(each))
         .filter(words => words.size > 0)
     invariant texts_of(comments) == comments_in(lines_in(unmarked(text))[..index])
+    invariant are_by_line(comments) and every comment in comments { comment.line <= index }
 
     (words, comment) = scan_line(line, index + 1)
     if not words.is_empty() { lines.push(words) }
@@ -69,7 +71,7 @@ fn split_lines(text: Str) -> List<Str> {
 fn scan_line(line: Str, number: Int) -> (List<Word>, Word?) {
   claim are_words_on(line, number, result.0)
   claim if result.1 is some(comment) {
-    comment_in(line) == comment.text.bytes
+    comment_in(line) == comment.text.bytes and comment.line == number
   } else {
     comment_in(line) is none
   }
@@ -152,6 +154,12 @@ spec fn begins_comment(line: [u8], at: Int) -> Bool {
 }
 
 pub spec fn comments_in(lines: [[u8]]) -> [[u8]] { lines.filter_map(line => comment_in(line)) }
+
+pub spec fn are_by_line(comments: [Word]) -> Bool {
+  every later, comment in comments {
+    every earlier in 0..later { comments[earlier].line < comment.line }
+  }
+}
 
 pub spec fn texts_of(words: [Word]) -> [[u8]] { words.map(word => word.text.bytes) }
 

@@ -1,5 +1,4 @@
-// Lemmas and loop invariants for parsing.stet. Its functions make their claims about sections, and
-// the lemmas carry those over to the text's lines, which is what `parse` makes its claims about.
+// Lemmas and loop invariants for parsing.stet.
 part of parsing
 
 spec fn is_read_as(drawing: Passage, grid: Grid) -> Bool {
@@ -25,38 +24,51 @@ spec fn is_refusal_of(section: Section, is_repeated: Bool, error: ParseError) ->
     or (error.problem is not :not_a_rectangle(_) and (is_repeated or not has_good_heading(section)))
 }
 
-spec fn is_repeated(sections: [Section], index: Int) -> Bool {
-  0 <= index < sections.size and any earlier in 0..index {
-    sections[earlier].heading.text == sections[index].heading.text
-  }
-}
-
-// This is what the first `count` sections come to.
-spec fn Nested.is_read_from(self, sections: [Section], count: Int) -> Bool {
-  0 <= count <= sections.size
+// Each heading above line `next` has its grid, unless it was refused, and there are no other grids.
+spec fn Nested.has_drawings_before(self, lines: [Words], next: Int) -> Bool {
+  0 <= next <= lines.size
     and (every path, _ in @grids {
-      is_path(path) and any index in 0..count { sections[index].heading.text == path }
+      is_path(path) and lines[..next].any(line => path_of(line) == path)
     })
-    and (every index in 0..count {
-      @refused.has(sections[index].heading.text)
-        or (@grids.get(sections[index].heading.text) is some(grid)
-          and is_read_as(sections[index].drawing, grid))
-    })
-    and if @first_error is some(error) {
-      any index in 0..count {
-        is_refusal_of(sections[index], is_repeated(sections, index), error)
-      }
-    } else {
-      @refused.is_empty() and every index in 0..count {
-        has_good_heading(sections[index]) and not is_repeated(sections, index)
+    and every at in 0..next {
+      if path_of(lines[at]) is some(path) and not @refused.has(path) {
+        @grids.get(path) is some(grid) and draws(lines_from(lines, at + 1), grid)
       }
     }
 }
 
-proof fn every_section_is_read(lines: [Words], sections: [Section], grid: Grid, nested: Nested) {
-  require are_sections_of(sections, lines), nested.is_read_from(sections, sections.size)
+// Either the error that's waiting is right, or nothing is wrong with the sections above line
+// `next`.
+spec fn Nested.has_verdict_before(self, whole: Passage, next: Int) -> Bool {
+  if @first_error is some(error) {
+    is_right_about(whole, error)
+  } else {
+    @refused.is_empty()
+      and are_good_sections_before(whole.lines, next)
+      and whole.has_breaks_only_under(next)
+  }
+}
+
+// This is what `parse` claims of its errors.
+spec fn is_right_about(whole: Passage, error: ParseError) -> Bool {
+  is_true_of_a_drawing(whole.lines, error) and (is_fair(whole.lines, error) or whole.has_break())
+}
+
+// Each heading above line `next` is alone on its line, is new, and has a well-formed drawing.
+spec fn are_good_sections_before(lines: [Words], next: Int) -> Bool {
+  0 <= next <= lines.size and every at in 0..next {
+    if path_of(lines[at]) is some(path) {
+      lines[at].size == 1
+        and is_well_formed(lines_from(lines, at + 1))
+        and every earlier in lines[..at] { path_of(earlier) != path }
+    }
+  }
+}
+
+proof fn every_section_is_read(lines: [Words], grid: Grid, nested: Nested) {
+  require nested.has_drawings_before(lines, lines.size)
   require draws(lines_from(lines, 0), grid), is_well_formed(lines_from(lines, 0))
-  require nested.first_error is none
+  require nested.refused.is_empty(), are_good_sections_before(lines, lines.size)
 
   claim every layout: Layout {
     if identical(layout.grid, grid) and identical(layout.nested, nested.grids) {
@@ -66,22 +78,22 @@ proof fn every_section_is_read(lines: [Words], sections: [Section], grid: Grid, 
 }
 
 // A text in which one section is rightly refused is rightly refused as a whole.
-proof fn blame_is_fair(lines: [Words], sections: [Section], error: ParseError) {
-  require are_sections_of(sections, lines)
-  require any index in 0..sections.size {
-    is_refusal_of(sections[index], is_repeated(sections, index), error)
-  }
+proof fn refusal_is_right(
+  whole: Passage,
+  at: Int,
+  section: Section,
+  above: Map<Text, Grid>,
+  error: ParseError,
+) {
+  spec path = section.heading.text
 
-  claim is_true_of_a_drawing(lines, error)
-  claim is_fair(lines, error) or sections.any(each => each.drawing.has_break())
+  require section.is_at(whole.lines, at), is_refusal_of(section, above.has(path), error)
+  require if section.drawing.has_break() { whole.has_break() }
+  require if above.has(path) { whole.lines[..at].any(line => path_of(line) == path) }
 
-  prove every index, section in sections {
-    if is_refusal_of(section, is_repeated(sections, index), error) {
-      is_fair(lines, error) or section.drawing.has_break()
-    }
-  } by {
-    refusals_are_fair(lines, section.at + 1)
-  }
+  claim is_right_about(whole, error)
+
+  refusals_are_fair(whole.lines, at + 1)
 }
 
 // What `read_grid` claims of its errors is enough, for any drawing of a text.
@@ -115,16 +127,10 @@ proof fn refusals_are_fair(lines: [Words], start: Int) {
 }
 
 // A heading whose area is missing from the grids that were read has none in any layout.
-proof fn orphan_is_real(
-  lines: [Words],
-  sections: [Section],
-  grid: Grid,
-  nested: Nested,
-  path: Str,
-) {
-  require are_sections_of(sections, lines), nested.is_read_from(sections, sections.size)
+proof fn orphan_is_real(lines: [Words], grid: Grid, nested: Nested, path: Str) {
+  require nested.has_drawings_before(lines, lines.size)
   require draws(lines_from(lines, 0), grid)
-  require any section in sections { section.heading.text == path }, nested.is_orphan(path, grid)
+  require lines.any(line => path_of(line) == path), nested.is_orphan(path, grid)
 
   claim every layout: Layout { not lays_out(lines, layout) }
 
@@ -136,8 +142,8 @@ proof fn orphan_is_real(
     if parent_of(path) is some(parent)
         and layout.nested.get(parent) is some(given)
         and nested.grids.get(parent) is some(found)
-        and sections.find_where(section => section.heading.text == parent) is some(index) {
-      same_areas(sections[index].drawing.lines, found, given)
+        and lines.find_where(line => path_of(line) == parent) is some(heading) {
+      same_areas(lines_from(lines, heading + 1), found, given)
     }
   }
 }
