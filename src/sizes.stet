@@ -95,7 +95,7 @@ fn parse_amount(word: Str) -> (F64, Unit)? {
   // release.
   if not looks_like_amount(word) or word.has('#') { return none }
   digits = word.trim_chars(unit_characters)
-  symbol = try word.strip_prefix(digits)
+  symbol = word[digits.size..]
   unit = try Unit.all.first_where(unit => unit.symbol == symbol)
   (try digits.to_float(), unit)
 }
