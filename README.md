@@ -1,8 +1,10 @@
 # gridareas
 
-A Stet package that parses a layout drawn as rows of names into rectangular areas and named grid lines. It gives you row and column numbers and track sizes, measures them into boxes of pixels, lets you add and resize areas, and leaves painting to you.
+gridareas is a Stet package for laying out dashboards, figure panels and page templates. You draw the layout as text, in rows of names such as `head head` above `side main`, and each name becomes a rectangular area. The package tells you which rows and columns each area covers, and which pixels it gets at a given size. It can also add and resize areas, and draw the result as text again. It paints nothing, so you can use it with any screen or file format.
 
-Add it to a project with `stet add PATH/TO/THIS/FOLDER local/gridareas`.
+## Getting started
+
+Add the package to your project with `stet add PATH/TO/THIS/FOLDER local/gridareas`. Then save this program as src/main.stet, and run it with `stet run`.
 
 ```stet
 import local/gridareas
@@ -18,37 +20,50 @@ const page = """
   """
 
 fn main() {
+  // Parse the drawing, to find each area's rows and columns.
   layout = gridareas.parse(page)
-  for name, rect in layout.grid.areas { Console.print("{name}: {rect}") }  // head: row 1, columns 1-3
+  for name, rect in layout.grid.areas { Console.print("{name}: {rect}") }
 
+  // Find the cells for something else, such as a dialog.
   dialog = layout.grid.place("from side-end span 2")
-  Console.print("{dialog.rows.start} {dialog.columns.start} {dialog.columns.count()}")  // 2 2 2
+  Console.print("dialog: {dialog}")
 
-  if layout.inside("main") is some(inner) {
-    Console.print("{inner.place("legend")}")  // row 1, column 2
-  }
-
+  // Measure the layout, to find each area's x, y, width and height in pixels.
   measured = layout.measure(1000, 600, column_gap: 10, row_gap: 20)
-  for path, box in measured.boxes() { Console.print("{path}: {box}") }  // head: (0, 0, 1000, 60)
+  for path, box in measured.boxes() { Console.print("{path}: {box}") }
 
   if measured.box("main.chart") is some(chart) {
-    Console.print("{chart.x} {chart.y} {chart.width} {chart.height}")  // 210 80 390 460
+    Console.print("The chart is {chart.width} by {chart.height}, at x {chart.x} and y {chart.y}.")
   }
-
-  Console.print("{measured.place("row 3")}")  // (0, 560, 1000, 40)
-  Console.print("{measured.place_inside("main", "column -1")}")  // (610, 80, 390, 460)
 }
 ```
 
-demo/main.stet is a longer program.
+It prints:
+
+```
+head: row 1, columns 1-3
+side: row 2, column 1
+main: row 2, columns 2-3
+foot: row 3, columns 2-3
+dialog: row 2, columns 2-3
+head: (0, 0, 1000, 60)
+side: (0, 80, 200, 460)
+main: (210, 80, 790, 460)
+foot: (210, 560, 790, 40)
+main.chart: (210, 80, 390, 460)
+main.legend: (610, 80, 390, 460)
+The chart is 390 by 460, at x 210 and y 80.
+```
+
+The first line of `page` gives the columns' sizes: one of 200 pixels, and two that share the rest. Each of the next three lines is a row, with its size on the left. `head*3` is short for `head head head`, and the dot is an empty cell. The heading `main:` begins a second drawing, which goes inside the area `main`. demo/main.stet is a longer program.
 
 ## Drawings
 
-Each line is a row, and spaces or tabs separate its cells. A line ends at LF, CR LF or CR. Blank lines and indentation don't matter. A `#` begins a comment at the start of a line, or after a space or a tab. Anywhere else it's part of its word, so `panel#1` and `a b#note` are refused. U+000B, U+000C, U+0085, U+2028 and U+2029 may show as line breaks, but don't end a line, and are refused even in a comment.
+Each line is a row, and spaces or tabs separate its cells. A line ends at LF, CR LF or CR. Blank lines and indentation don't matter.
 
 | Write | For |
 |-|-|
-| `head`, `front-end`, `图表` | A cell of that area. A name has letters, combining marks, digits, `_` and `-`, and begins with a letter or `_`. It can't have an enclosing mark, such as U+20DD, a joiner (U+200C, U+200D), a middle dot (`·`, `・`), or the blank letters U+115F, U+1160, U+3164 and U+FFA0. `auto`, `min-content` and `max-content` can't be names. |
+| `head`, `front-end`, `图表` | A cell of the area with that name |
 | `.` or `....` | One empty cell |
 | `200px 1fr` on a line of their own | The columns' sizes, one for each, above or below the rows |
 | `60px head head` or `head head 60px` | A row's size. Any size that's left out is `auto`. A bare number at either end of a row is its size, so `60 px head` has an area named `px`. |
@@ -56,7 +71,27 @@ Each line is a row, and spaces or tabs separate its cells. A line ends at LF, CR
 | `1fr*3 side main` | That row, three times |
 | `main:` on a line of its own | The drawing inside `main`, which runs to the next heading. It has its own names, sizes and lines. `main.chart:` goes a level deeper. |
 
+A *path* leads to an area through the drawings around it, so `main.chart` is the area `chart` of the drawing inside `main`. A *track* is a row or a column.
+
+### Names
+
+A name begins with a letter or `_`. After that it may have letters, combining marks, digits, `_` and `-`, in any script. These are the exceptions:
+
+- `auto`, `min-content` and `max-content` are sizes in CSS, so they can't be names.
+- A name can't have the blank letters U+115F, U+1160, U+3164 and U+FFA0, which show as nothing.
+- It can't have an enclosing mark such as U+20DD, a joiner (U+200C or U+200D), or a middle dot (`·` or `・`).
+
+If a heading or a placement asks for one of those sizes, or for a word with a blank letter, the error is that there's no such area or line.
+
+### Sizes
+
 A size is `auto`, or a number from 0 up, alone or with one of `fr % px pt mm cm in em rem ch vw vh`. It may also be a share with a floor, as in `minmax(150px,1fr)`, which is one word with a fixed size first and an `fr` second. CSS's `min-content` and `max-content` aren't supported, and are refused.
+
+### Comments
+
+A `#` begins a comment at the start of a line, or after a space or a tab. Anywhere else it's part of its word, so `panel#1` and `a b#note` are refused. The characters U+000B, U+000C, U+0085, U+2028 and U+2029 may show as line breaks, but don't end a line, so they're refused even in a comment.
+
+### Mistakes
 
 Every name has to fill one solid rectangle. If one doesn't, as in `head head` above `head main`, the error points to a cell that breaks it:
 
@@ -65,6 +100,8 @@ Every name has to fill one solid rectangle. If one doesn't, as in `head head` ab
 If a text has several mistakes, the error is for the first line that's wrong. NOTES.md has the details.
 
 ## Placements
+
+A placement is a few words that pick out a rectangle of cells. `grid.place(text)` returns its rows and columns.
 
 Rows, columns and lines count from 1, so column 1 lies between lines 1 and 2. A negative number counts back from the end. The area `side` names its top and left lines `side-start`, and its bottom and right lines `side-end`.
 
@@ -82,7 +119,7 @@ If you give only one axis, the other covers the areas that you named, or the who
 
 ## Measuring
 
-`layout.measure(width, height)` also takes a `column_gap` and a `row_gap` (0 by default), a `font_size` (16) and `pixels_per_inch` (96). Each is a whole number from 0 to 1,000,000. A box is in whole pixels from the outermost drawing's top left, and includes the gaps between the tracks that it spans.
+`layout.measure(width, height)` gives each area a box of pixels. It also takes a `column_gap` and a `row_gap` (0 by default), a `font_size` (16) and `pixels_per_inch` (96). Each is a whole number from 0 to 1,000,000. A box is in whole pixels from the outermost drawing's top left, and includes the gaps between the tracks that it spans.
 
 | Size | Its length |
 |-|-|
@@ -106,17 +143,30 @@ Percentages that total over 100 are refused once the drawing is long enough: `16
 
 ## Changing
 
-`layout.with_name(name, placement)` returns a new layout in which the placement's cells have that name, and `with_name_inside(path, name, placement)` does that on a nested drawing. The layout that you started with stays as it was. With `page` from above:
+`layout.with_name(name, placement)` returns a new layout in which the placement's cells have that name, and `with_name_inside(path, name, placement)` does that on a nested drawing. The layout that you started with stays as it was. To try it, put this in place of the first example's `main`:
 
 ```stet
-layout = gridareas.parse(page)
-changed = layout
-  .with_name("logo", "row 3, column 1")  // A new area fills the empty cell.
-  .with_name("side", "from side-end")  // side takes a column from main.
-  .with_name(".", "foot")  // foot is gone, and its cells are empty.
-  .with_name_inside("main", "chart", "legend")  // chart takes all of legend.
+fn main() {
+  changed = gridareas.parse(page)
+    .with_name("logo", "row 3, column 1")  // A new area fills the empty cell.
+    .with_name("side", "from side-end")  // side takes a column from main.
+    .with_name(".", "foot")  // foot is gone, and its cells are empty.
+    .with_name_inside("main", "chart", "legend")  // chart takes all of legend.
 
-Console.print("{changed.grid.areas["side"]}")  // row 2, columns 1-2
+  Console.print(changed.draw().trim_end())
+}
+```
+
+It prints:
+
+```
+      200px  1fr   1fr
+60px  head   head  head
+1fr   side   side  main
+40px  logo   .     .
+
+main:
+  chart  chart
 ```
 
 The placement is resolved on the drawing as it was before the change. A name that the drawing already has keeps its other cells, and rows, columns and sizes never change. An area that remains keeps the drawing inside it. **One that gives up all of its cells is gone, with its line names and every drawing inside it,** even if a new name takes exactly the same cells. The drawings that remain keep their order.
@@ -144,62 +194,69 @@ A change is refused for a path with no drawing, a bad placement, a name that a d
 | `measured.boxes()` | Every area's box by its path. The least deeply nested come first, then drawings are in the text's order, and areas in reading order. |
 | `measured.place(text)`, `measured.place_inside("main", text)` | A placement's box, on the outermost drawing or a nested one. Both fail with a `PlacementError`, and the second with `NoDrawing` too. |
 
-So that a slip such as `a*99999999999` can't use up your memory, repeat counts may add at most 10,000,000 bytes, measured as if they were written out. A drawing at that limit can take 600 MB to parse and draw, so for strangers' drawings pass a lower one, as in `parse(text, max_expansion: 10_000)`. There's no limit on the text itself, or on how deep it nests. A text can take about 200 times its own size in memory, so limit that too.
+## Limits, and drawings from strangers
 
-`name_at` may look at every area, so to paint a grid with thousands of them, loop over `areas` and `empty_cells` instead. `boxes` writes out each area's whole path, so many areas under a very long one can take far more memory than their text. `measure`, `box` and `place_inside` don't.
+A short text can ask for a lot of memory. If your drawings come from people that you don't trust, set these limits:
 
-Each change copies the layout. `max_expansion` doesn't apply to it, and `draw` writes a name out in each of its cells, so limit the length of strangers' names before you draw the result.
+- **Limit the repeats.** So that a slip such as `a*99999999999` can't use up your memory, repeat counts may add at most 10,000,000 bytes, measured as if they were written out. A drawing at that limit can take 600 MB to parse and draw, so pass a lower one, as in `parse(text, max_expansion: 10_000)`.
+- **Limit the text's size.** The package has no limit on that, or on how deep a text nests. A text can take about 200 times its own size in memory.
+- **Limit the length of a name in a change,** before you draw the result. `max_expansion` doesn't apply to a change, and `draw` writes a name out in each of its cells.
+
+Three calls can cost more than you'd expect:
+
+- `name_at` may look at every area. To paint a grid with thousands of them, loop over `areas` and `empty_cells` instead.
+- `boxes` writes out each area's whole path, so many areas under a very long path can take far more memory than their text. `measure`, `box` and `place_inside` don't do that.
+- Each change copies the layout.
 
 ## What's proved
 
-The claims on `parse` are in gridareas.stet, and src/meaning.stet defines their terms. Those on `measure` are in src/layout.stet, src/measuring.stet and src/tracks.stet. Those on a change are in src/layout.stet, and src/changing.stet defines their terms.
+Stet's prover has checked the following for every input. The proofs share the code's idea of which words are names, dots and sizes, and of how long a size is, so those are only tested. The claims are at the top of each call, in gridareas.stet, src/layout.stet, src/grid.stet and src/measuring.stet.
 
 **Parsing**
-- If a text is accepted, each name's area is exactly the cells where it's written, with repeats written out, and no name is left out. Each row and column has the size that's written for it. That goes for every nested drawing too, and there are no grids but those.
-- If a text is refused for a name's shape, that name really fills no rectangle. The error gives a rectangle that begins at the name's first cell, and a cell that breaks it: one inside that lacks the name, or one outside that has it. The error's line and column are those of that cell's word, counting characters.
-- The search for such a cell finds the first in reading order. That `parse` reports it ahead of mistakes further down is only tested.
-- A comment begins only at a word that begins with `#`, so it never cuts a word short. No comment in a text that's accepted has U+000B, U+000C, U+0085, U+2028 or U+2029.
-- A text that breaks a rule of drawings is refused, and any other is accepted, unless it's refused for `max_expansion`. Only a text with a count over 1 can get that error.
+- Each name's area is exactly the cells where it's written, and each row and column has the size that's written for it. No name or nested drawing is left out or made up.
+- A text that breaks a rule of drawings is refused. Any other text is accepted, unless it has a count over 1 and is refused for `max_expansion`.
+- If a text is refused for a name's shape, that name really isn't a rectangle. The error's line and column point to a cell that breaks it.
+- A size is read from its whole word, is finite, and has no minus sign. A name can't be taken for a size or for dots.
+- A comment never cuts a word short. An accepted text has no `#` inside a word, and no comment with one of the five characters that may show as a line break.
 
-**Every layout**
-- Areas and empty cells cover each cell of a grid exactly once, and nothing lies outside.
-- It has only names and sizes that a drawing can hold, and each nested path names an area of its parent.
-- `line` gives each area's edges under its `-start` and `-end` names, and knows no other names. `line_names` lists just those names, each on the line that `line` gives.
-
-**Drawing**
-- Drawing a layout or a grid, and parsing the text, gives an equal one, at any `max_expansion`. **This assumes that each size prints as one word that reads back as that size,** which is only tested, since the prover can't follow how a float prints.
+**Every layout, whether it was parsed or changed**
+- Areas and empty cells cover each grid exactly once, and nothing lies outside it.
+- It has only names and sizes that a drawing can hold, and each nested drawing is in an area that exists.
+- An area's `-start` and `-end` lines are its edges. `line` and `line_names` agree, and know no other names.
+- Drawing a layout or a grid, and parsing that text, gives an equal one, at any `max_expansion`. **This proof assumes that each size prints as one word that reads back as that size.**
 
 **Placing**
-- Every placement that's accepted is inside the grid.
-- A placement that fits is accepted, and lands on the lines that it asks for. An axis that it leaves out is the shortest span that holds the areas that it names, or the whole grid if it names none. Reading the placement's words is only tested.
+- A placement is never outside the grid.
+- Once its words are read, a placement that fits is accepted, and lands on the lines that it asks for. An axis that it leaves out covers the areas that it names, or else the whole grid.
 
 **Measuring**
-- No box that `box` gives leaves the box that holds it, and no two of one drawing overlap. That `box` gives each area the box of its own cells, and that `boxes` lists the same ones, is only tested.
-- Every drawing is measured: the outermost in the width and height that you gave, and a nested one in its area's box. Its first track starts at its edge, and neighboring tracks are exactly one gap apart.
-- With a share above 0, the last track ends on the far edge. A fixed size of whole pixels gets exactly that many, and a floor of whole pixels at least that many. Turning a size such as `auto` or `2cm` into a share or a length is only tested.
-- A placement has a box exactly when its grid accepts it. The box runs from its first tracks to its last, inside that drawing's box.
+- No box that `box` gives leaves the box that holds it, and no two of one drawing overlap.
+- The outermost drawing is measured in the size that you gave, and each nested one in its area's box. A drawing's first track starts at its edge, and neighboring tracks are exactly one gap apart. With a share above 0, the last track ends on the far edge.
+- A fixed size of whole pixels gets exactly that many, and a floor of whole pixels gets at least that many.
+- A placement has a box exactly when its grid accepts it. The box runs from its first tracks to its last.
 - A measurement is refused for a setting exactly when one is out of range.
-- Dividing one axis fails exactly when its gaps, fixed sizes and floors, added up and rounded, exceed its length. That `measure` accepts every layout whose axes all fit is only tested, and so is what its errors report.
+- Dividing up one axis fails exactly when its gaps, fixed sizes and floors, added up and rounded, exceed its length.
 
 **Changing**
-- After a change, every cell of the placement has the name, or is empty for a dot, and every other cell of that drawing has what it had. Its rows, columns and sizes are as they were. All that's proved of every layout holds of the result.
-- Each area that remains keeps its drawing, no drawing is added, and no other drawing changes.
-- A change is refused if its path has no drawing, or else if `place` refuses its placement. Otherwise it's refused only for a word that's neither a name nor dots, or for a name that really would fill no rectangle. That last error points to a cell that would be a gap in the name's shape.
+- Every cell of the placement gets the name, or is emptied by a dot. That drawing's other cells, and its rows, columns and sizes, stay as they were.
+- Each area that remains keeps its drawing. No drawing is added, and no other drawing changes.
+- A change is refused only for a path with no drawing, a placement that `place` refuses, a word that's neither a name nor dots, or a name that really wouldn't be a rectangle. That last error points to a cell that would be a gap in the name's shape.
 
 **Crashes**
-- `parse`, `place`, a change and a layout's `draw` always end, and never panic. No index or sum in the package can go wrong. The proofs say nothing about time or memory.
-- `measure`, `box` and placing on a measurement always end too. They never panic, provided that the standard library gives a positive float's decimal digits, which is checked on every call.
+- `parse`, `place`, a change and a layout's `draw` always end, and never panic. No index or sum in the package can go wrong.
+- `measure`, `box` and placing on a measurement always end too. They don't panic, provided that the standard library gives a positive float's decimal digits, which is checked on every call.
 
 ## What's only tested
 
-The proofs share the code's idea of which words are names, dots and sizes. They show that a name can't be taken for anything else, and that a size is its whole word's number and unit, or two of those for a `minmax`, is finite and has no minus sign.
+Much of this is tested by comparing the package with slow, separate versions of parsing, measuring and changing, in tests/plain*.tests. They're compared on about 50,000 short texts, on every change to a 4 by 4 grid with one area, on generated layouts, and on numbers from 1e-310 to 1e308.
 
-- Which characters a name may have (every letter in Unicode is tried), how each unit is spelled, and that each way to write a size is accepted. That a size reads back is tried on generated floats, with every unit, and with floors.
-- Which error is reported when a text has several, and the position and wording of each error that isn't about a shape. tests/plain.tests is a slow, separate parser, and `parse` is compared with it on about 50,000 short texts and on generated ones.
-- That repeats are refused just when they go over `max_expansion`. It's tried on generated drawings, against their size when they're written out.
-- Reading the words of a placement, and which error a refused one gets. Each form with `from` or `to` is tried on generated grids, and every run of up to five words from a small vocabulary is compared with the table above.
-- The order of `areas`, `nested` and `boxes`, that `line_names` lists each name once and in its order, and how `draw` lines up its columns.
-- That a layout that fits is measured, and that each area gets its own box. How long each unit is, that shares are in proportion, that a floor applies only where its share falls short, which way an edge rounds, and which of several drawings is reported as too small. tests/plain_measuring.tests is a slow, separate version in exact fractions, and `measure` is compared with it on generated layouts, and on numbers from 1e-310 to 1e308.
-- That areas are in reading order after a change, that the drawings keep their order, and which name, outline and cell a refused one reports. tests/plain_changing.tests writes into a table of cells, and changes are compared with it for every area and placement on a 4 by 4 grid, and in runs on generated layouts.
-- That a program which imports the package can be released. The scripts in test/ release README.md's first example and a program that makes every call, and slow/release_each_call.sh releases one for each call.
-- Speed, on drawings with millions of cells that are accepted, refused, measured or changed, and on one that's 5,000 deep (test/large.stet).
+- **Words.** It's only tested which characters a name may have, how each unit is spelled, and that each way to write a size is accepted. Every letter in Unicode is tried.
+- **Printing a size.** The prover can't follow how a float prints, so generated sizes are printed and read back, with every unit, and with floors.
+- **Placements.** It's only tested that a placement's words are read as the table above says.
+- **Repeats.** It's only tested that they're refused just when they go over `max_expansion`.
+- **Lengths.** It's only tested that each size, such as `auto` or `2cm`, becomes the right share or length, that shares are in proportion, that a floor applies only where its share falls short, and which way an edge rounds.
+- **Boxes.** It's only tested that `measure` accepts every layout that fits, that `box` gives each area the box of its own cells, and that `boxes` lists the same ones.
+- **Errors.** It's only tested which of several mistakes is reported, and how each error is worded. The same goes for the details that aren't listed as proved, such as the position of a bad word, or the lengths in a measurement's error.
+- **Order.** It's only tested that `areas`, `nested`, `boxes` and `line_names` are in order, with nothing listed twice, and that `draw` lines up its columns.
+- **Releasing.** Scripts release the examples above and a program that makes every call. slow/release_each_call.sh releases one program for each call.
+- **Speed.** The proofs say nothing about time or memory. test/large.stet runs drawings with millions of cells, and one that's nested 5,000 deep.
