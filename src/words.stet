@@ -82,8 +82,6 @@ fn scan_line(line: Str, number: Int) -> (List<Word>, Word?) {
     invariant texts_of(words) + between_blanks(line.bytes[at..]) == between_blanks(line)
     invariant every word in texts_of(words) { not word.starts_with("#") }
     invariant are_words_before(line, number, words, column)
-    invariant at == 0 or is_blank(line.bytes[at - 1])
-    invariant every before in 0..at { not begins_comment(line, before) }
     decreases line.size - at
 
     end = at + line[at..].find_in_or_end(blanks)

@@ -16,7 +16,6 @@ pub proof fn no_word_has_hash(lines: [Words], layout: Layout) {
       // The line is in the drawing that begins after the nearest heading above it.
       start = (lines[..at].find_last_where(above => path_of(above) is not none) else -1) + 1
       prove is_well_formed(lines_from(lines, start))
-      prove identical(lines_from(lines, start).get(at - start), line)
       prove is_good_word(word)
     }
   }

@@ -27,6 +27,4 @@ proof fn first_comment(line: [u8], at: Int) {
   require begins_comment(line, at), every before in 0..at { not begins_comment(line, before) }
 
   claim comment_in(line) == line[at..]
-
-  prove range_list(0, line.size)[at] == at
 }
